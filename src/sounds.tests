@@ -1,0 +1,22 @@
+// Makes sounds for tests, whose true frequencies and levels are known.
+import math { tau }
+import random
+import ./wav { Recording }
+
+pub const rate = 8000
+
+pub fn sine(hz: F64, time: F64) -> F64 { (tau * hz * time).sin() }
+
+// `wave` gives the sample at a time in seconds.
+pub fn samples_of(length: Duration, wave: fn(F64) -> F64) -> List<F32> {
+  List.filled_by(length.ms() * rate / 1000, at => F32(wave(F64(at) / F64(rate))))
+}
+
+pub fn sound(length: Duration, wave: fn(F64) -> F64) -> Recording {
+  Recording { rate, channels: [samples_of(length, wave)] }
+}
+
+pub fn noise(length: Duration, seed: Int) -> Recording {
+  var rng = random.new(seed)
+  sound(length, _ => rng.float() - 0.5)
+}

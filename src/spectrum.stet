@@ -1,0 +1,123 @@
+// Cuts a recording into overlapping frames, and finds the peaks in each frame's spectrum.
+import math { tau }
+import parallel
+import ./fourier { Transform }
+import ./wav { Recording }
+
+// Power is the mean square of the samples, so a full-scale sine has 0.5.
+pub data Peak { hz: F64, power: F64 } where hz > 0.0
+
+// The peaks go from low to high. `power` is that of the whole frame, including what's in no peak.
+pub data Frame { peaks: List<Peak>, power: F64 }
+
+// How far below the recording's level to look for peaks, in decibels. Much deeper, and a pure tone
+// would sprout false ones, where the window's side lobes add to those of the tone's mirror image.
+pub type Floor = F64 where 0.0 < it <= 80.0, "has to be above 0 and at most 80"
+
+// Frame n is `window` samples long, and is centered on sample n * hop.
+pub data Framing { window: Size, hop: Size } where 1 <= hop < window
+
+pub fn Framing.nearest_frame(self, sample: Size) -> Int { (sample + @hop / 2) / @hop }
+
+// The four-term Blackman-Harris window. Its side lobes are 92 dB down, so the leakage from a loud
+// tone isn't taken for a quiet one.
+fn window_weights(size: Size) -> List<F64> {
+  List.filled_by(size, at => {
+    angle = tau * F64(at - size / 2) / F64(size)
+    0.35875 + 0.48829 * angle.cos() + 0.14128 * (2.0 * angle).cos() + 0.01168 * (3.0 * angle).cos()
+  })
+}
+
+// Writes each sample times its weight. A constant offset isn't sound, so that's taken out first. It
+// has to be the weighted mean, since a plain mean is swayed by a tone's unfinished last cycle.
+fn apply_window(samples: [F32], weights: [F64], edit windowed: [F64]) {
+  require weights.size == samples.size, windowed.size == samples.size
+
+  total = math.sum_of_pairs(samples, weights, (sample, weight) => F64(sample) * weight)
+  offset = total / math.sum(weights)
+  for at, sample in samples { windowed[at] = (F64(sample) - offset) * weights[at] }
+}
+
+// Returns the power in each bin of the frame that's centered on this sample. The recording is taken
+// to be silent beyond its ends. Powers are averaged over the channels, since mixing their samples
+// would cancel a tone that reaches two microphones in opposite phase.
+fn power_spectrum(
+  recording: Recording,
+  center: Int,
+  weights: [F64],
+  transform: Transform,
+) -> List<F64> {
+  start = center - weights.size / 2
+  (first, end) = (max(0, -start), min(weights.size, recording.size() - start))
+  scale = 2.0 / (F64(transform.size * recording.channels.size) * math.dot(weights, weights))
+
+  var powers = List.filled(transform.size / 2 + 1, 0.0)
+  var windowed = List.filled(transform.size, 0.0)
+  for channel in recording.channels {
+    apply_window(
+      channel[start + first..start + end],
+      weights[first..end],
+      edit windowed[first..end],
+    )
+    for bin, square in transform.squared_magnitudes(windowed) { powers[bin] += square * scale }
+  }
+
+  // Every other bin also stands for its twin at a negative frequency.
+  powers[0] /= 2.0
+  powers[powers.size - 1] /= 2.0
+  powers
+}
+
+// Returns how far the true peak lies above the highest bin, from -0.5 to 0.5 bins, by fitting a
+// parabola to the logarithms of that bin's power and its neighbors'.
+fn offset_between_bins(below: F64, top: F64, above: F64) -> F64 {
+  (rise, fall) = ((top / below).ln(), (top / above).ln())
+  offset = (rise - fall) / (2.0 * (rise + fall))
+  if offset.is_finite() { offset } else { 0.0 }  // No parabola fits a neighbor with no power.
+}
+
+// Splits the spectrum at its valleys into hills. A peak's power is that of its whole hill, which is
+// right even for a tone that's smeared by a glide, and never counts a bin toward two peaks.
+fn find_peaks(powers: [F64], hz_per_bin: F64, least_power: F64) -> List<Peak> {
+  var peaks = List<Peak>(), start = 0
+  while start < powers.size {
+    var top = start
+    while top + 1 < powers.size and powers[top + 1] > powers[top] { top += 1 }
+    var end = top + 1
+    while end < powers.size and powers[end] <= powers[end - 1] { end += 1 }
+
+    power = math.sum(powers[start..end])
+    if 0 < top < powers.size - 1 and power >= least_power {
+      bin = F64(top) + offset_between_bins(powers[top - 1], powers[top], powers[top + 1])
+      peaks.push(Peak { hz: bin * hz_per_bin, power })
+    }
+
+    start = end
+  }
+
+  peaks
+}
+
+fn highest_sample(recording: Recording) -> F64 {
+  var highest: F32 = 0.0
+  for channel in recording.channels {
+    for sample in channel { highest = max(highest, sample.abs()) }
+  }
+
+  highest
+}
+
+// Returns a frame for every moment of the recording, including its very end. It leaves out peaks
+// that are more than `floor_db` below a sine as tall as the recording's highest sample.
+pub fn find_frames(recording: Recording, framing: Framing, floor_db: Floor) -> List<Frame> {
+  require framing.window <= recording.size()
+
+  least_power = highest_sample(recording).powi(2) / 2.0 * 10.0.pow(-floor_db / 10.0)
+  weights = window_weights(framing.window)
+  transform = Transform(1 << (framing.window - 1).bit_width())
+  hz_per_bin = F64(recording.rate) / F64(transform.size)
+  parallel.filled_by(framing.nearest_frame(recording.size()) + 1, frame => {
+    powers = power_spectrum(recording, frame * framing.hop, weights, transform)
+    Frame { peaks: find_peaks(powers, hz_per_bin, least_power), power: math.sum(powers) }
+  })
+}

@@ -1,0 +1,71 @@
+import ./sounds { noise, rate, samples_of, sine, sound }
+
+// The bins are 7.8 Hz apart. In a sound of 200 ms, only the middle frame is clear of both ends.
+const framing = Framing { window: 800, hop: 400 }
+
+fn middle_frame(recording: Recording, floor_db: F64 = 60.0) -> Frame {
+  find_frames(recording, framing, floor_db)[2]
+}
+
+type Tenths = Int where 600 <= it <= 39_000
+
+test "a sine gives one peak, far finer than a bin, with all of its power" (tenths: Tenths) {
+  hz = F64(tenths) / 10.0
+  frame = middle_frame(sound(200ms, time => 0.5 * sine(hz, time)), floor_db: 80.0)
+  expect frame.peaks.size == 1
+  expect frame.peaks[0].hz.is_near(hz, 0.03)
+  expect frame.peaks[0].power.is_near(0.125, 1e-5)
+  expect frame.power.is_near(0.125, 1e-4)
+}
+
+test "tones 40 Hz apart are told apart" {
+  peaks = middle_frame(sound(200ms, time => sine(500.0, time) + sine(540.0, time))).peaks
+  expect peaks.map(peak => peak.hz.round()) == [500.0, 540.0]
+}
+
+test "the floor is measured from the recording's own level" {
+  gain = each(1.0, 1e-4, 1e30)
+  recording = sound(200ms, time => gain * (sine(300.0, time) + 0.01 * sine(1100.0, time)))
+  expect middle_frame(recording, floor_db: 41.0).peaks.size == 2
+  expect middle_frame(recording, floor_db: 39.0).peaks.size == 1
+}
+
+test "channels in opposite phase don't cancel" {
+  left = samples_of(200ms, time => sine(440.0, time))
+  frame = middle_frame(Recording { rate, channels: [left, left.map(sample => -sample)] })
+  expect frame.peaks.size == 1
+  expect frame.peaks[0].power.is_near(0.5, 1e-5)
+}
+
+test "silence has no peaks and no power, even with a constant offset" {
+  offset = each(0.0, 0.3)
+  frames = find_frames(sound(200ms, _ => offset), framing, 80.0)
+  expect frames.size == 5
+  for frame in frames { expect frame.peaks.is_empty() and frame.power < 1e-28 }
+}
+
+test "a tone's unfinished last cycle isn't taken for a rumble" {
+  hz = each(60.1, 63.0, 102.5)
+  expect middle_frame(sound(200ms, time => sine(hz, time)), floor_db: 80.0).peaks.size == 1
+}
+
+test "a frame is centered on its time" {
+  click = sound(200ms, time => if time == 0.05 { 1.0 } else { 0.0 })
+  expect find_frames(click, framing, 60.0).find_max_by(frame => frame.power) == 1
+}
+
+test "a peak with an empty bin beside it stays on its own bin" {
+  expect find_peaks([0.0, 4.0, 1.0, 0.0], 10.0, 0.0) == [Peak { hz: 10.0, power: 5.0 }]
+}
+
+test "a flat top is one peak, half way along" {
+  expect find_peaks([1.0, 4.0, 4.0, 1.0], 10.0, 0.0) == [Peak { hz: 15.0, power: 10.0 }]
+}
+
+test "peaks are in order, and never hold more power than their frame" (seed: Int, extra: u8) {
+  window = 2 + Int(extra)
+  for frame in find_frames(noise(40ms, seed), Framing { window, hop: window - 1 }, 80.0) {
+    expect frame.peaks.map(peak => peak.hz).is_sorted()
+    expect math.sum_of(frame.peaks, peak => peak.power) <= frame.power * (1.0 + 1e-12)
+  }
+}
