@@ -44,6 +44,23 @@ pub spec fn has_real_peaks(partial: Partial, frames: [Frame]) -> Bool {
   }
 }
 
+pub spec fn peak_total(partials: [Partial]) -> Int { partials.sum(partial => partial.points.size) }
+
+// Says that the partials keep every rule, and hold no peak from `frame_count` on.
+spec fn is_valid_before(
+  partials: [Partial],
+  frames: [Frame],
+  frame_count: Int,
+  max_gap: Int,
+) -> Bool {
+  shares_no_peak(partials) and every partial in partials {
+    has_one_peak_per_frame(partial)
+      and has_no_gap_beyond(partial, max_gap)
+      and has_real_peaks(partial, frames)
+      and every point in partial.points { point.frame < frame_count }
+  }
+}
+
 // A way to continue a partial with one of the current frame's peaks.
 type Link { partial: Size, peak: Size, silent_frames: Int, cents: F64 }
 
@@ -83,13 +100,26 @@ fn propose_links(
 // one. The rules are all kept here, so they hold whatever links are proposed.
 fn add_frame(
   edit partials: List<Partial>,
+  frames: [Frame],
   frame: Size,
-  peak_count: Size,
   links: [Link],
   max_gap: Size,
 ) {
+  proved require is_valid_before(partials, frames, frame, max_gap)
+  claim is_valid_before(partials, frames, frame + 1, max_gap)
+  claim peak_total(partials) == peak_total(old partials) + frames[frame].peaks.size
+
+  peak_count = frames[frame].peaks.size
   var is_taken = List.filled(peak_count, false)
   for link in links {
+    invariant peak_total(partials) == peak_total(old partials) + is_taken.count_of(true)
+    invariant is_valid_before(partials, frames, frame + 1, max_gap)
+    invariant every partial in partials {
+      every point in partial.points {
+        if point.frame == frame { is_taken[point.peak] }
+      }
+    }
+
     if not is_taken[link.peak] and partials[link.partial].can_take_peak_in(frame, max_gap) {
       partials[link.partial].points.push(Point { frame, peak: link.peak })
       is_taken[link.peak] = true
@@ -97,19 +127,39 @@ fn add_frame(
   }
 
   for peak in 0..peak_count {
+    invariant peak_total(partials)
+      == peak_total(old partials) + peak + is_taken[peak..].count_of(true)
+    invariant is_valid_before(partials, frames, frame + 1, max_gap)
+    invariant every partial in partials {
+      every point in partial.points {
+        if point.frame == frame { is_taken[point.peak] or point.peak < peak }
+      }
+    }
+
     if not is_taken[peak] { partials.push(Partial { points: [Point { frame, peak }] }) }
   }
 }
 
 // Returns the partials in the order of their births.
 pub fn link_peaks(frames: [Frame], limits: Limits) -> List<Partial> {
+  claim shares_no_peak(result)
+  claim every partial in result { has_one_peak_per_frame(partial) }
+  claim every partial in result { has_no_gap_beyond(partial, limits.max_gap) }
+  claim every partial in result { has_real_peaks(partial, frames) }
+
+  // No peak is lost.
+  claim peak_total(result) == frames.sum(frame => frame.peaks.size)
+
   var partials = List<Partial>()
   var open = List<Size>()  // These are the partials that may still go on.
   for frame in 0..frames.size {
+    invariant peak_total(partials) == frames[..frame].sum(done => done.peaks.size)
+    invariant is_valid_before(partials, frames, frame, limits.max_gap)
+
     open.retain(partial => partials[partial].can_take_peak_in(frame, limits.max_gap))
     links = propose_links(frames, frame, partials, open, limits.max_glide)
     first_born = partials.size
-    add_frame(edit partials, frame, frames[frame].peaks.size, links, limits.max_gap)
+    add_frame(edit partials, frames, frame, links, limits.max_gap)
     for partial in first_born..partials.size { open.push(partial) }
   }
 
