@@ -1,0 +1,99 @@
+// Turns a recording into its partials, ranked by energy.
+import math
+import ./spectrum { Floor, Frame, Framing, Peak }
+import ./tracking {
+  Partial, Point, has_no_gap_beyond, has_one_peak_per_frame, has_real_peaks, shares_no_peak,
+}
+import ./wav { Recording, SampleRate }
+
+pub type Length = Duration where it >= 0s, "can't be negative"
+type Cents = F64 where it >= 0.0, "can't be negative"
+
+pub data Settings {
+  window: Length = 100ms,  // the length of a frame: longer tells closer tones apart
+  hop: Length? = none,  // the time from one frame to the next (default: a tenth of the window)
+  gap: Length? = none,  // the longest silence that a partial survives (default: half the window)
+  min_length: Length? = none,  // drop partials that sound for less than this (default: the window)
+  glide: Cents = 50.0,  // how far a partial may move from one peak to its next
+  floor: Floor = 60.0,  // ignore peaks this far below the highest sample
+}
+
+pub table Problem | message: Str {
+  too_short       | "the recording is shorter than one frame, so try a shorter --window"
+  no_hop          | "the hop is less than one sample, so try a longer --hop or --window"
+  no_overlap      | "frames have to overlap, so --hop has to be shorter than --window"
+}
+
+// A partial's rank is its position in `partials`, plus 1.
+pub type Analysis {
+  rate: SampleRate,
+  sample_count: Size,
+  framing: Framing,
+  pub readonly max_gap: Size,
+  pub readonly frames: List<Frame>,
+  pub readonly partials: List<Partial>,
+}
+  claim shares_no_peak(@partials)
+  claim every partial in @partials { has_one_peak_per_frame(partial) }
+  claim every partial in @partials { has_no_gap_beyond(partial, @max_gap) }
+  claim every partial in @partials { has_real_peaks(partial, @frames) }
+
+// Returns the number of whole samples in a length of time.
+fn samples_in(length: Length, rate: SampleRate) -> i128 { i128(length.micros()) * rate / 1_000_000 }
+
+fn choose_framing(recording: Recording, settings: Settings) -> Framing {
+  window = samples_in(settings.window, recording.rate)
+  hop = samples_in(settings.hop else (settings.window / 10), recording.rate)
+  if window > recording.size() { fail Problem.too_short }
+  if hop == 0 { fail Problem.no_hop }
+  if hop >= window { fail Problem.no_overlap }
+  Framing { window: Int(window), hop: Int(hop) }
+}
+
+// Frames are evenly spaced, so the sum of a partial's powers is in proportion to its energy.
+fn energy(frames: [Frame], partial: Partial) -> F64 {
+  math.sum_of(partial.points, point => tracking.peak_at(frames, point).power)
+}
+
+pub fn analyze(recording: Recording, settings: Settings) -> Analysis {
+  // No partial has more energy than one that's ranked above it.
+  claim if succeeds {
+    every at in 1..result.partials.size {
+      not (result.energy_of(result.partials[at]) > result.energy_of(result.partials[at - 1]))
+    }
+  }
+
+  framing = choose_framing(recording, settings)
+  frames = spectrum.find_frames(recording, framing, settings.floor)
+
+  // No gap can have more frames than the recording has.
+  gap = samples_in(settings.gap else (settings.window / 2), recording.rate)
+  max_gap = Int(min(gap / framing.hop, frames.size))
+  var partials = tracking.link_peaks(frames, tracking.Limits { max_gap, max_glide: settings.glide })
+
+  min_length = samples_in(settings.min_length else settings.window, recording.rate)
+  partials.retain(partial => i128(partial.points.size) * framing.hop >= min_length)
+  partials.sort_by(partial => -energy(frames, partial))
+  Analysis {
+    rate: recording.rate,
+    sample_count: recording.size(),
+    framing,
+    max_gap,
+    frames,
+    partials,
+  }
+}
+
+pub fn Analysis.peak_at(self, point: Point) -> Peak { tracking.peak_at(@frames, point) }
+
+pub fn Analysis.seconds_at(self, frame: Size) -> F64 { F64(frame * @framing.hop) / F64(@rate) }
+
+pub fn Analysis.energy_of(self, partial: Partial) -> F64 { energy(@frames, partial) }
+
+pub fn Analysis.total_energy(self) -> F64 { math.sum_of(@frames, frame => frame.power) }
+
+// Returns the partial's mean frequency, in which its loud peaks count for the most.
+pub fn Analysis.mean_hz(self, partial: Partial) -> F64 {
+  weighted = math.sum_of(partial.points, point => @peak_at(point).hz * @peak_at(point).power)
+  weighted / @energy_of(partial)
+}

@@ -1,0 +1,73 @@
+import ./sounds { noise, sine, sound }
+
+fn mean_frequencies(analysis: Analysis) -> List<F64> {
+  analysis.partials.map(partial => analysis.mean_hz(partial).round())
+}
+
+test "a long quiet tone outranks a loud one that dies quickly" {
+  recording = sound(1s, time => {
+    0.5 * (-20.0 * time).exp() * sine(300.0, time)
+      + 0.2 * sine(700.0, time)
+      + 0.02 * sine(1500.0, time)
+  })
+
+  expect mean_frequencies(analyze(recording, Settings {})) == [700.0, 300.0, 1500.0]
+}
+
+test "a glide of an octave is one partial, which is at the right pitch all along" {
+  // The frequency is 400 + 400 * time.
+  analysis = analyze(sound(1s, time => sine(400.0 + 200.0 * time, time)), Settings {})
+  expect analysis.partials.size == 1
+  expect analysis.partials[0].points.size == 101
+  for point in analysis.partials[0].points[5..96] {
+    expect analysis.peak_at(point).hz.is_near(400.0 + 400.0 * analysis.seconds_at(point.frame), 0.1)
+  }
+
+  expect analysis.energy_of(analysis.partials[0]) > 0.999 * analysis.total_energy()
+}
+
+test "a tone that pauses is one partial or two, as the allowed gap says" {
+  // Frames reach into the pause from both sides, so fewer than 300 ms of them are silent.
+  recording = sound(700ms, time => if 0.2 <= time < 0.5 { 0.0 } else { sine(440.0, time) })
+  expect mean_frequencies(analyze(recording, Settings { gap: 200ms })) == [440.0, 440.0]
+  expect mean_frequencies(analyze(recording, Settings { gap: 300ms })) == [440.0]
+  expect mean_frequencies(analyze(recording, Settings { gap: 100_000_000h })) == [440.0]
+}
+
+test "the allowed gap is never rounded up" {
+  silence = sound(100ms, _ => 0.0)
+  expect analyze(silence, Settings {}).max_gap == 5
+  expect analyze(silence, Settings { gap: 29ms }).max_gap == 2
+  expect analyze(silence, Settings { gap: 30ms }).max_gap == 3
+  expect analyze(silence, Settings { gap: 0s }).max_gap == 0
+}
+
+test "partials that sound for less than the minimum length are dropped" {
+  recording = sound(200ms, time => sine(440.0, time))  // It has 21 frames.
+  expect analyze(recording, Settings { min_length: 210ms }).partials.size == 1
+  expect analyze(recording, Settings { min_length: 211ms }).partials.is_empty()
+}
+
+test "settings that give no overlapping frames are refused" {
+  recording = sound(100ms, _ => 0.0)
+  expect analyze(sound(0s, _ => 0.0), Settings {}) fails :too_short
+  expect analyze(recording, Settings { window: 101ms }) fails :too_short
+  expect analyze(recording, Settings { window: 100_000_000h }) fails :too_short
+  expect analyze(recording, Settings { window: 0s }) fails :no_hop
+  expect analyze(recording, Settings { hop: 124us }) fails :no_hop
+  expect analyze(recording, Settings { hop: 100ms }) fails :no_overlap
+}
+
+test "the partials of noise are in order of energy, and hold no more than there is" (seed: Int) {
+  analysis = analyze(noise(30ms, seed), Settings { window: 8ms, hop: 2ms, min_length: 0s })
+  var previous = F64.infinity(), total = 0.0
+  for partial in analysis.partials {
+    var sum = 0.0
+    for point in partial.points { sum += analysis.frames[point.frame].peaks[point.peak].power }
+    expect 0.0 < sum <= previous * (1.0 + 1e-12)
+    previous = sum
+    total += sum
+  }
+
+  expect 0.0 < total <= analysis.total_energy() * (1.0 + 1e-12)
+}
