@@ -1,4 +1,5 @@
 // Turns a recording into its partials, ranked by energy.
+import cli
 import math
 import ./spectrum { Floor, Frame, Framing, Peak }
 import ./tracking {
@@ -6,7 +7,7 @@ import ./tracking {
 }
 import ./wav { Recording, SampleRate }
 
-pub type Length = Duration where it >= 0s, "can't be negative"
+pub type Length = Duration where it >= 0s
 type Cents = F64 where it >= 0.0, "can't be negative"
 
 pub data Settings {
@@ -17,6 +18,8 @@ pub data Settings {
   glide: Cents = 50.0,  // how far a partial may move from one peak to its next
   floor: Floor = 60.0,  // ignore peaks this far below the highest sample
 }
+
+pub Settings is cli.Cli { glide as "--glide CENTS", floor as "--floor DB" }
 
 pub table Problem | message: Str {
   too_short       | "the recording is shorter than one frame, so try a shorter --window"
@@ -32,6 +35,7 @@ pub type Analysis {
   pub readonly max_gap: Size,
   pub readonly frames: List<Frame>,
   pub readonly partials: List<Partial>,
+  pub readonly total_energy: F64,  // This includes what's in no partial.
 }
   claim shares_no_peak(@partials)
   claim every partial in @partials { has_one_peak_per_frame(partial) }
@@ -79,6 +83,7 @@ pub fn analyze(recording: Recording, settings: Settings) -> Analysis {
     sample_count: recording.size(),
     framing,
     max_gap,
+    total_energy: math.sum_of(frames, frame => frame.power),
     frames,
     partials,
   }
@@ -89,8 +94,6 @@ pub fn Analysis.peak_at(self, point: Point) -> Peak { tracking.peak_at(@frames, 
 pub fn Analysis.seconds_at(self, frame: Size) -> F64 { F64(frame * @framing.hop) / F64(@rate) }
 
 pub fn Analysis.energy_of(self, partial: Partial) -> F64 { energy(@frames, partial) }
-
-pub fn Analysis.total_energy(self) -> F64 { math.sum_of(@frames, frame => frame.power) }
 
 // Returns the partial's mean frequency, in which its loud peaks count for the most.
 pub fn Analysis.mean_hz(self, partial: Partial) -> F64 {

@@ -23,7 +23,7 @@ test "a glide of an octave is one partial, which is at the right pitch all along
     expect analysis.peak_at(point).hz.is_near(400.0 + 400.0 * analysis.seconds_at(point.frame), 0.1)
   }
 
-  expect analysis.energy_of(analysis.partials[0]) > 0.999 * analysis.total_energy()
+  expect analysis.energy_of(analysis.partials[0]) > 0.999 * analysis.total_energy
 }
 
 test "a tone that pauses is one partial or two, as the allowed gap says" {
@@ -69,5 +69,5 @@ test "the partials of noise are in order of energy, and hold no more than there 
     total += sum
   }
 
-  expect 0.0 < total <= analysis.total_energy() * (1.0 + 1e-12)
+  expect 0.0 < total <= analysis.total_energy * (1.0 + 1e-12)
 }

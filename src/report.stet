@@ -1,0 +1,62 @@
+// Lays out the results as text.
+import unicode
+import ./analysis { Analysis }
+import ./pitch
+import ./tracking { Partial }
+
+fn percent(share: F64) -> Text { "{(100.0 * share).to_fixed(1)}%" }
+
+// Returns the number with this many decimal places, and without the minus of a "-0".
+fn rounded(number: F64, places: Int) -> Text { (number.round_to(places) + 0.0).to_fixed(places) }
+
+// A full-scale sine is 0 dB.
+fn decibels(power: F64) -> Text { rounded(10.0 * (2.0 * power).log10(), 1) }
+
+fn cents(hz: F64) -> Text {
+  text = rounded(pitch.cents_off(hz), 0)
+  if text == "0" or text.starts_with("-") { text } else { "+{text}" }
+}
+
+// `alignments` has a < or a > for each column, to put it on the left or the right.
+fn aligned(rows: [List<Text>], alignments: Str) -> Text {
+  unicode.format_table(rows, alignments.bytes.map(mark => if mark == '<' {
+    unicode.Align.left
+  } else {
+    :right
+  }))
+}
+
+fn partial_row(analysis: Analysis, rank: Int, partial: Partial) -> List<Text> {
+  hz = analysis.mean_hz(partial)
+  powers = partial.points.map(point => analysis.peak_at(point).power)
+  loudest = powers.max() else panic("a partial has a peak")
+  [
+    "{rank}",
+    hz.to_fixed(2),
+    pitch.name(pitch.nearest(hz)),
+    cents(hz),
+    analysis.seconds_at(partial.first().frame).to_fixed(3),
+    analysis.seconds_at(partial.last().frame).to_fixed(3),
+    decibels(loudest),
+    percent(analysis.energy_of(partial) / analysis.total_energy),
+  ]
+}
+
+// Lists the `top` strongest partials.
+pub fn partials(analysis: Analysis, top: Int) -> Text {
+  if analysis.partials.is_empty() { return "No partials were found.\n" }
+
+  shown = analysis.partials.first_items(top)
+  var rows: List<List<Text>> = [
+    ["rank", "Hz", "note", "cents", "from s", "to s", "peak dB", "energy"],
+  ]
+  var energy = 0.0
+  for at, partial in shown {
+    rows.push(partial_row(analysis, at + 1, partial))
+    energy += analysis.energy_of(partial)
+  }
+
+  count = "{shown.size} of {analysis.partials.size.with_noun("partial", "partials")}"
+  share = percent(energy / analysis.total_energy)
+  "{aligned(rows, ">><>>>>>")}{count}, with {share} of the sound's energy\n"
+}
