@@ -9,7 +9,8 @@ import ./wav
 // Follows the overtones of a recorded sound, and reduces them to chords for an ensemble.
 // FILE is a WAV file, or - for standard input. Write times as 1.5s or 20ms.
 type Command =
-  | partials(file: cli.FileOrDash, Listing, Settings)  // list the partials, strongest first
+  | partials(file: cli.FileOrDash, Listing, Settings)    // list the partials, strongest first
+  | follow(file: cli.FileOrDash, rank: Count, Settings)  // list one partial's peaks, frame by frame
 
 type Count = Int where it >= 1, "has to be at least 1"
 
@@ -32,9 +33,19 @@ fn analyze_file(file: cli.FileOrDash, settings: Settings) -> Analysis {
   analysis.analyze(recording, settings) catch e { fail Refusal { message: e.message } }
 }
 
+fn follow(sound: Analysis, rank: Count) -> Text {
+  partial = sound.partials.get(rank - 1) else {
+    found = sound.partials.size.with_noun("partial", "partials")
+    fail Refusal { message: "there's no partial {rank}: this sound has {found}" }
+  }
+
+  report.path(sound, partial)
+}
+
 fn run(command: Command) -> Text {
   match command {
     :partials(file, listing, settings) => report.partials(analyze_file(file, settings), listing.top)
+    :follow(file, rank, settings) => follow(analyze_file(file, settings), rank)
   }
 }
 

@@ -45,6 +45,22 @@ test "partials lists the strongest first" with scenarios {
   })
 }
 
+// The tone starts at -6 dB and loses 26 dB a second. The first and last frames are half empty.
+test "follow shows one partial as it fades" with scenarios {
+  with_tool(() => {
+    expect run_command("follow tones.wav 1 --window 200ms --hop 150ms") == printed("""
+      time s      Hz  note  cents     dB
+       0.000  549.97  C#5     -14   -9.5
+       0.150  549.99  C#5     -14   -9.9
+       0.300  549.99  C#5     -14  -13.8
+       0.450  549.99  C#5     -14  -17.7
+       0.600  550.13  C#5     -13  -24.2
+      """)
+    expect run_command("follow tones.wav 4")
+      == refused("there's no partial 4: this sound has 3 partials")
+  })
+}
+
 test "a file that can't be analyzed is refused" with scenarios {
   with_tool(() => {
     expect run_command("partials none.wav") == refused("none.wav: no such file or folder")

@@ -60,3 +60,20 @@ pub fn partials(analysis: Analysis, top: Int) -> Text {
   share = percent(energy / analysis.total_energy)
   "{aligned(rows, ">><>>>>>")}{count}, with {share} of the sound's energy\n"
 }
+
+// Lists each of a partial's peaks, to show how it glides and fades.
+pub fn path(analysis: Analysis, partial: Partial) -> Text {
+  var rows: List<List<Text>> = [["time s", "Hz", "note", "cents", "dB"]]
+  for point in partial.points {
+    peak = analysis.peak_at(point)
+    rows.push([
+      analysis.seconds_at(point.frame).to_fixed(3),
+      peak.hz.to_fixed(2),
+      pitch.name(pitch.nearest(peak.hz)),
+      cents(peak.hz),
+      decibels(peak.power),
+    ])
+  }
+
+  aligned(rows, ">><>>")
+}
