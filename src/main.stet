@@ -9,8 +9,9 @@ import ./wav
 // Follows the overtones of a recorded sound, and reduces them to chords for an ensemble.
 // FILE is a WAV file, or - for standard input. Write times as 1.5s or 20ms.
 type Command =
-  | partials(file: cli.FileOrDash, Listing, Settings)    // list the partials, strongest first
+  | partials(file: cli.FileOrDash, Listing, Settings)  // list the partials, strongest first
   | follow(file: cli.FileOrDash, rank: Count, Settings)  // list one partial's peaks, frame by frame
+  | instruments  // list the standard instruments and their ranges
 
 type Count = Int where it >= 1, "has to be at least 1"
 
@@ -46,6 +47,7 @@ fn run(command: Command) -> Text {
   match command {
     :partials(file, listing, settings) => report.partials(analyze_file(file, settings), listing.top)
     :follow(file, rank, settings) => follow(analyze_file(file, settings), rank)
+    :instruments => report.standard_instruments()
   }
 }
 

@@ -61,6 +61,12 @@ test "follow shows one partial as it fades" with scenarios {
   })
 }
 
+test "instruments lists the standard ranges" with scenarios {
+  with_tool(() => {
+    expect run_command("instruments").stdout.lines().has("cello          C2:A5")
+  })
+}
+
 test "a file that can't be analyzed is refused" with scenarios {
   with_tool(() => {
     expect run_command("partials none.wav") == refused("none.wav: no such file or folder")

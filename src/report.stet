@@ -1,6 +1,7 @@
 // Lays out the results as text.
 import unicode
 import ./analysis { Analysis }
+import ./instruments
 import ./pitch
 import ./tracking { Partial }
 
@@ -76,4 +77,8 @@ pub fn path(analysis: Analysis, partial: Partial) -> Text {
   }
 
   aligned(rows, ">><>>")
+}
+
+pub fn standard_instruments() -> Text {
+  aligned(instruments.Standard.all.map(standard => ["{standard.name}", "{standard.range}"]), "<<")
 }
