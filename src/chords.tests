@@ -1,0 +1,96 @@
+import ./analysis { Settings }
+import ./sounds { noise, sine, sound }
+
+// Gives each instrument's note or a dash, and then the captured share in percent.
+fn played(analyzed: Analysis, frame: Size, ensemble: Str) -> Text {
+  chord = chord_at(analyzed, frame, instruments.parse_ensemble(ensemble))
+  names = chord.parts.map(part => part.map(note => pitch.name(note.pitch)) else "-")
+  "{names.join(" ")} {(100.0 * chord.captured).round()}"
+}
+
+// A4, A2 and E6 have powers in the ratio 9 : 4 : 1.
+fn triad() -> Analysis {
+  recording = sound(200ms, time => {
+    0.3 * sine(440.0, time) + 0.2 * sine(110.0, time) + 0.1 * sine(1320.0, time)
+  })
+
+  analysis.analyze(recording, Settings {})
+}
+
+test "the loudest partials within reach are played, and spare instruments rest" {
+  analyzed = triad()
+  expect played(analyzed, 10, "cello") == "A4 64"
+  expect played(analyzed, 10, "tuba") == "A2 29"
+  expect played(analyzed, 10, "flute,cello") == "A4 A2 93"
+  expect played(analyzed, 10, "cello,flute,clarinet") == "A2 E6 A4 100"
+  expect played(analyzed, 10, "piccolo,whistle=C7:C8") == "E6 - 7"
+}
+
+test "a loud note moves to another instrument to make room for a quieter one" {
+  expect played(triad(), 10, "low=A2:A5,high=A4:A#6") == "A2 A4 93"
+  expect played(triad(), 10, "wide=A2:A6,one=A4:A4") == "A2 A4 93"
+  expect played(triad(), 10, "fits=A2:A4,edge=A4:D6,top=E6:E6") == "A2 A4 E6 100"
+}
+
+test "two partials on one quarter tone make one note, from the louder" {
+  recording = sound(200ms, time => 0.1 * sine(3490.0, time) + 0.2 * sine(3550.0, time))
+  expect played(analysis.analyze(recording, Settings {}), 10, "piccolo,piccolo=A7:A7") == "- A7 80"
+}
+
+test "a partial gives no note before its birth, during a gap or after its end" {
+  recording =
+    sound(1s, time => if 0.2 <= time < 0.3 or 0.6 <= time < 0.7 { sine(440.0, time) } else { 0.0 })
+  analyzed = analysis.analyze(recording, Settings { gap: 1s })
+  expect analyzed.partials.size == 1
+  expect [10, 25, 45, 65, 90].map(frame => played(analyzed, frame, "flute"))
+    == ["- 0", "A4 100", "- 0", "A4 100", "- 0"]
+}
+
+type Low = Int where 0 <= it < 8
+type Pitches = List<Low> where it.size <= 6
+type Ranges = List<(Low, Low)> where it.size <= 4
+
+// Each note is quieter than the one before, by enough that no two chords tie.
+fn power_of(note: Note) -> Int { 1 << (6 - note.partial) }
+
+// Tries every way of giving each instrument a rest, or a note in its range on a pitch of its own.
+fn most_power(notes: [Note], ensemble: [Instrument]) -> Int {
+  first = ensemble.first() else return 0
+  var best = most_power(notes, ensemble[1..])
+  for note in notes {
+    if first.lowest <= note.pitch <= first.highest {
+      others = notes.filter(other => other.pitch != note.pitch)
+      best = max(best, power_of(note) + most_power(others, ensemble[1..]))
+    }
+  }
+
+  best
+}
+
+test "no other chord has more power, and no pitch is doubled" (pitches: Pitches, ranges: Ranges) {
+  ensemble = ranges.map(((a, b)) => Instrument { name: "x", lowest: min(a, b), highest: max(a, b) })
+  candidates = List.filled_by(pitches.size, at => {
+    Note { pitch: pitches[at], partial: at, point: Point { frame: 0, peak: at } }
+  })
+
+  notes = orchestrate(candidates, ensemble).filter_map(part => part)
+  expect notes.sum(power_of) == most_power(candidates, ensemble)
+  expect Set.of(notes.map(note => note.pitch)).size == notes.size
+}
+
+test "the ends of the widest range can be played, and nothing beyond" {
+  widest = instruments.parse_ensemble("all=Cb0:B#+9")[0]
+  candidates = [widest.lowest, widest.highest, widest.highest + 1].map(at => {
+    Note { pitch: at, partial: 0, point: Point { frame: 0, peak: 0 } }
+  })
+
+  expect orchestrate(candidates, List.filled(3, widest)).count(part => part is not none) == 2
+}
+
+test "a chord never captures more than there is" (seed: Int) {
+  analyzed = analysis.analyze(noise(8ms, seed), Settings { window: 8ms, hop: 4ms, min_length: 0s })
+  ensemble = List.filled(12, Instrument { name: "x", lowest: 24, highest: 263 })
+  for frame in 0..analyzed.frames.size {
+    expect 0.0 < chord_at(analyzed, frame, ensemble).captured <= 1.0 + 1e-12
+  }
+}
