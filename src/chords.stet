@@ -12,8 +12,31 @@ pub data Note { pitch: Pitch, partial: Size, point: Point }
 // `captured` is the share of the frame's power that's in the notes' partials.
 pub data Chord { parts: List<Note?>, captured: F64 }
 
+// Says that the note is the nearest pitch to a peak that its partial has in this frame.
+pub spec fn is_sounding(sound: Analysis, frame: Int, note: Note) -> Bool {
+  note.partial < sound.partials.size
+    and sound.partials[note.partial].points.has(note.point)
+    and note.point.frame == frame
+    and note.pitch == pitch.nearest(sound.frames[frame].peaks[note.point.peak].hz)
+}
+
+// Says that each instrument has either a rest or one note, which is within its range.
+pub spec fn is_playable(parts: [Note?], ensemble: [Instrument]) -> Bool {
+  parts.size == ensemble.size and every at, part in parts {
+    if part is some(note) { ensemble[at].lowest <= note.pitch <= ensemble[at].highest }
+  }
+}
+
+spec fn is_drawn_from(parts: [Note?], notes: [Note]) -> Bool {
+  every part in parts {
+    if part is some(note) { notes.has(note) }
+  }
+}
+
 // Returns a note for each partial that has a peak in this frame, the loudest first.
 fn sounding_notes(sound: Analysis, frame: Size) -> List<Note> {
+  claim every note in result { is_sounding(sound, frame, note) }
+
   var notes = List<Note>()
   for at, partial in sound.partials {
     next = partial.points.partition_point(point => point.frame < frame)
@@ -39,6 +62,9 @@ fn strain(instrument: Instrument, note: Pitch) -> u32 {
 // Gives each note an instrument of its own, with the least strain, or returns none if it can't.
 fn voice(notes: [Note], ensemble: [Instrument]) -> List<Note?>? {
   require notes.size <= ensemble.size
+  claim if result is some(voiced) {
+    is_playable(voiced, ensemble) and is_drawn_from(voiced, notes)
+  }
 
   costs = ensemble.flat_map(instrument => notes.map(note => strain(instrument, note.pitch)))
   var parts = List<Note?>()
@@ -55,16 +81,16 @@ fn voice(notes: [Note], ensemble: [Instrument]) -> List<Note?>? {
 // instruments if need be. The playable sets of notes form a matroid, so if the loudest come first,
 // no other chord has more power. No pitch is doubled.
 fn orchestrate(candidates: [Note], ensemble: [Instrument]) -> List<Note?> {
+  claim is_playable(result, ensemble) and is_drawn_from(result, candidates)
+
   var parts: List<Note?> = List.filled(ensemble.size, none)
   var chosen = List<Note>(), tried = Set<Pitch>()
   for note in candidates {
     if chosen.size == ensemble.size { break }
     if tried.has(note.pitch) { continue }
     tried.add(note.pitch)
-    if voice(chosen + [note], ensemble) is some(voiced) {
-      chosen.push(note)
-      parts = voiced
-    }
+    chosen.push(note)
+    if voice(chosen, ensemble) is some(voiced) { parts = voiced } else { _ = chosen.pop() }
   }
 
   parts
@@ -72,6 +98,10 @@ fn orchestrate(candidates: [Note], ensemble: [Instrument]) -> List<Note?> {
 
 pub fn chord_at(sound: Analysis, frame: Size, ensemble: [Instrument]) -> Chord {
   require frame < sound.frames.size
+  claim is_playable(result.parts, ensemble)
+  claim every part in result.parts {
+    if part is some(note) { is_sounding(sound, frame, note) }
+  }
 
   parts = orchestrate(sounding_notes(sound, frame), ensemble)
   var captured = 0.0
