@@ -7,14 +7,15 @@ import ./tracking {
 }
 import ./wav { Recording, SampleRate }
 
-pub type Length = Duration where it >= 0s
+pub type Length = Duration where it >= 0s, "can't be negative"
 type Cents = F64 where it >= 0.0, "can't be negative"
 
 pub data Settings {
   window: Length = 100ms,  // the length of a frame: longer tells closer tones apart
-  hop: Length? = none,  // the time from one frame to the next (default: a tenth of the window)
-  gap: Length? = none,  // the longest silence that a partial survives (default: half the window)
-  min_length: Length? = none,  // drop partials that sound for less than this (default: the window)
+  hop: Length? = none,  // the time from one frame to the next (a tenth of the window by default)
+  gap: Length? = none,  // the longest silence that a partial survives (half the window by default)
+  // drop partials that sound for less than this (the window by default)
+  min_length: Length? = none,
   glide: Cents = 50.0,  // how far a partial may move from one peak to its next
   floor: Floor = 60.0,  // ignore peaks this far below the highest sample
 }
@@ -92,6 +93,15 @@ pub fn analyze(recording: Recording, settings: Settings) -> Analysis {
 pub fn Analysis.peak_at(self, point: Point) -> Peak { tracking.peak_at(@frames, point) }
 
 pub fn Analysis.seconds_at(self, frame: Size) -> F64 { F64(frame * @framing.hop) / F64(@rate) }
+
+pub fn Analysis.length(self) -> Duration { 1s * @sample_count / @rate }
+
+// Returns the frame that's nearest to the moment, or none if the recording has ended by then.
+pub fn Analysis.frame_at(self, moment: Length) -> Size? {
+  sample = samples_in(moment, @rate)
+  if sample > @sample_count { return none }
+  @framing.nearest_frame(Int(sample))
+}
 
 pub fn Analysis.energy_of(self, partial: Partial) -> F64 { energy(@frames, partial) }
 

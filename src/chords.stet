@@ -1,5 +1,6 @@
 // Reduces the partials that sound in one frame to a chord for an ensemble.
 import graph
+import math
 import ./analysis { Analysis }
 import ./instruments { Instrument }
 import ./pitch { Pitch }
@@ -9,8 +10,7 @@ import ./tracking { Point }
 pub data Note { pitch: Pitch, partial: Size, point: Point }
 
 // `parts` has an item for each instrument, in the ensemble's order, which is none if it rests.
-// `captured` is the share of the frame's power that's in the notes' partials.
-pub data Chord { parts: List<Note?>, captured: F64 }
+pub data Chord { frame: Size, parts: List<Note?> }
 
 // Says that the note is the nearest pitch to a peak that its partial has in this frame.
 pub spec fn is_sounding(sound: Analysis, frame: Int, note: Note) -> Bool {
@@ -103,13 +103,16 @@ pub fn chord_at(sound: Analysis, frame: Size, ensemble: [Instrument]) -> Chord {
     if part is some(note) { is_sounding(sound, frame, note) }
   }
 
-  parts = orchestrate(sounding_notes(sound, frame), ensemble)
-  var captured = 0.0
-  for part in parts {
-    if part is some(note) {
-      captured += sound.peak_at(note.point).power / sound.frames[frame].power
-    }
-  }
+  Chord { frame, parts: orchestrate(sounding_notes(sound, frame), ensemble) }
+}
 
-  Chord { parts, captured }
+// Returns the share of its frame's power that's in the note's partial.
+pub fn Note.share_of(self, sound: Analysis) -> F64 {
+  sound.peak_at(@point).power / sound.frames[@point.frame].power
+}
+
+pub fn Chord.notes(self) -> List<Note> { @parts.filter_map(part => part) }
+
+pub fn Chord.share_of(self, sound: Analysis) -> F64 {
+  math.sum_of(@notes(), note => note.share_of(sound))
 }

@@ -5,7 +5,7 @@ import ./sounds { noise, sine, sound }
 fn played(analyzed: Analysis, frame: Size, ensemble: Str) -> Text {
   chord = chord_at(analyzed, frame, instruments.parse_ensemble(ensemble))
   names = chord.parts.map(part => part.map(note => pitch.name(note.pitch)) else "-")
-  "{names.join(" ")} {(100.0 * chord.captured).round()}"
+  "{names.join(" ")} {(100.0 * chord.share_of(analyzed)).round()}"
 }
 
 // A4, A2 and E6 have powers in the ratio 9 : 4 : 1.
@@ -91,6 +91,6 @@ test "a chord never captures more than there is" (seed: Int) {
   analyzed = analysis.analyze(noise(8ms, seed), Settings { window: 8ms, hop: 4ms, min_length: 0s })
   ensemble = List.filled(12, Instrument { name: "x", lowest: 24, highest: 263 })
   for frame in 0..analyzed.frames.size {
-    expect 0.0 < chord_at(analyzed, frame, ensemble).captured <= 1.0 + 1e-12
+    expect 0.0 < chord_at(analyzed, frame, ensemble).share_of(analyzed) <= 1.0 + 1e-12
   }
 }

@@ -2,7 +2,9 @@
 import cli
 import io
 import system
-import ./analysis { Analysis, Settings }
+import ./analysis { Analysis, Length, Settings }
+import ./chords
+import ./instruments
 import ./report
 import ./wav
 
@@ -11,6 +13,7 @@ import ./wav
 type Command =
   | partials(file: cli.FileOrDash, Listing, Settings)  // list the partials, strongest first
   | follow(file: cli.FileOrDash, rank: Count, Settings)  // list one partial's peaks, frame by frame
+  | chords(file: cli.FileOrDash, Scoring, Settings)  // print a chord for each moment
   | instruments  // list the standard instruments and their ranges
 
 type Count = Int where it >= 1, "has to be at least 1"
@@ -19,7 +22,15 @@ data Listing {
   top: Count = 20,  // how many partials to list
 }
 
+type Moments = List<Length> where it.size > 0
+
+data Scoring {
+  moments: Moments,  // a time from the start of the recording
+  ensemble: Text,    // the players, such as flute,violin,violin,saw=C4:C7
+}
+
 Command is cli.Cli
+Scoring is cli.Cli { moments as "--at TIME", ensemble as "--ensemble LIST" }
 Listing is cli.Cli
 
 // A run that can't go on, with the message for the user.
@@ -43,10 +54,28 @@ fn follow(sound: Analysis, rank: Count) -> Text {
   report.path(sound, partial)
 }
 
+fn score(file: cli.FileOrDash, scoring: Scoring, settings: Settings) -> Text {
+  ensemble = instruments.parse_ensemble(scoring.ensemble) catch e {
+    fail Refusal { message: "--ensemble: '{e.entry}' {e.problem.message}" }
+  }
+
+  sound = analyze_file(file, settings)
+  printed = scoring.moments.map(moment => {
+    frame = sound.frame_at(moment) else fail Refusal {
+      message: "--at {moment} is past the recording's end, at {sound.length()}",
+    }
+
+    report.chord(sound, chords.chord_at(sound, frame, ensemble), ensemble)
+  })
+
+  printed.join("\n")
+}
+
 fn run(command: Command) -> Text {
   match command {
     :partials(file, listing, settings) => report.partials(analyze_file(file, settings), listing.top)
     :follow(file, rank, settings) => follow(analyze_file(file, settings), rank)
+    :chords(file, scoring, settings) => score(file, scoring, settings)
     :instruments => report.standard_instruments()
   }
 }

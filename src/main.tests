@@ -61,6 +61,40 @@ test "follow shows one partial as it fades" with scenarios {
   })
 }
 
+// At 0.1 s the powers are 0.069 and 0.02, and at 0.5 s they're 0.0062, 0.02 and 0.005.
+test "chords follows the sound as it changes" with scenarios {
+  with_tool(() => {
+    expect run_command("chords tones.wav --at 0.1s --at 502ms --ensemble whistle=C6:C7,cello")
+      == printed("""
+        At 0.100 s, the chord captures 77.5% of the sound
+        instrument  note  cents      Hz    dB  share  partial
+        whistle     rest
+        cello       C#5     -14  550.01  -8.6  77.5%        1
+
+        At 0.500 s, the chord captures 80.0% of the sound
+        instrument  note  cents       Hz     dB  share  partial
+        whistle     D+6       0  1208.99  -20.0  16.0%        3
+        cello       A2        0   110.01  -14.0  64.0%        2
+        """)
+    expect run_command("chords silence.wav --at 0s --ensemble flute") == printed("""
+      At 0.000 s, the chord captures 0.0% of the sound
+      instrument  note  cents  Hz  dB  share  partial
+      flute       rest
+      """)
+  })
+}
+
+test "chords prints nothing if a moment or an instrument is wrong" with scenarios {
+  with_tool(() => {
+    expect run_command("chords tones.wav --at 0s --at 1s --ensemble flute")
+      == refused("--at 1s is past the recording's end, at 600ms")
+    expect run_command("chords tones.wav --ensemble flute")
+      == refused("--at is needed (see --help)")
+    expect run_command("chords tones.wav --at 0s --ensemble flute,saw=C5:C4")
+      == refused("--ensemble: 'saw=C5:C4' has its lowest note above its highest")
+  })
+}
+
 test "instruments lists the standard ranges" with scenarios {
   with_tool(() => {
     expect run_command("instruments").stdout.lines().has("cello          C2:A5")

@@ -1,7 +1,8 @@
 // Lays out the results as text.
 import unicode
 import ./analysis { Analysis }
-import ./instruments
+import ./chords { Chord }
+import ./instruments { Instrument }
 import ./pitch
 import ./tracking { Partial }
 
@@ -77,6 +78,31 @@ pub fn path(analysis: Analysis, partial: Partial) -> Text {
   }
 
   aligned(rows, ">><>>")
+}
+
+pub fn chord(analysis: Analysis, played: Chord, ensemble: [Instrument]) -> Text {
+  var rows: List<List<Text>> = [["instrument", "note", "cents", "Hz", "dB", "share", "partial"]]
+  for at, instrument in ensemble {
+    note = played.parts[at] else {
+      rows.push([instrument.name, "rest"])
+      continue
+    }
+
+    peak = analysis.peak_at(note.point)
+    rows.push([
+      instrument.name,
+      pitch.name(note.pitch),
+      cents(peak.hz),
+      peak.hz.to_fixed(2),
+      decibels(peak.power),
+      percent(note.share_of(analysis)),
+      "{note.partial + 1}",
+    ])
+  }
+
+  time = analysis.seconds_at(played.frame).to_fixed(3)
+  share = percent(played.share_of(analysis))
+  "At {time} s, the chord captures {share} of the sound\n{aligned(rows, "<<>>>>>")}"
 }
 
 pub fn standard_instruments() -> Text {

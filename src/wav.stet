@@ -10,8 +10,6 @@ pub data Recording { rate: SampleRate, channels: List<List<F32>> }
 // Returns the number of samples in each channel.
 pub fn Recording.size(self) -> Size { @channels[0].size }
 
-pub fn Recording.seconds(self) -> F64 { F64(@size()) / F64(@rate) }
-
 pub table Problem | message: Str {
   not_wav         | "this isn't a WAV file"
   cut_short       | "the file is cut short"

@@ -21,7 +21,7 @@ test "the low bytes of a negative 24-bit sample count" {
 test "channels are taken apart" {
   recording = decode(wav_file(format_fields(1, 8, channels: 2, rate: 4), [0, 128, 64, 192]))
   expect recording == Recording { rate: 4, channels: [[-1.0, -0.5], [0.0, 0.5]] }
-  expect recording.seconds() == 0.5
+  expect recording.size() == 2
 }
 
 test "other chunks are skipped, with their padding" {
