@@ -34,27 +34,28 @@ test "partials lists the strongest first" with scenarios {
   with_tool(() => {
     expect run_command("partials tones.wav") == printed("""
       rank       Hz  note  cents  from s   to s  peak dB  energy
-         1   550.00  C#5     -14   0.000  0.600     -6.7   59.9%
-         2   109.92  A2       -1   0.000  0.600    -14.0   35.7%
-         3  1208.98  D+6       0   0.270  0.600    -20.0    4.5%
+         1   550.01  C#5     -14   0.000  0.600     -7.3   59.4%
+         2   110.01  A2        0   0.000  0.600    -14.0   36.1%
+         3  1208.99  D+6       0   0.270  0.600    -20.0    4.5%
       3 of 3 partials, with 100.0% of the sound's energy
       """)
     expect run_command("partials - --top 1", input: three_tones()).stdout.lines()[2..]
-      == ["1 of 3 partials, with 59.9% of the sound's energy"]
+      == ["1 of 3 partials, with 59.4% of the sound's energy"]
     expect run_command("partials silence.wav") == printed("No partials were found.")
   })
 }
 
-// The tone starts at -6 dB and loses 26 dB a second. The first and last frames are half empty.
+// The tone starts at -6 dB and loses 26 dB a second. The first and last frames are moved
+// inward by 0.1 s.
 test "follow shows one partial as it fades" with scenarios {
   with_tool(() => {
     expect run_command("follow tones.wav 1 --window 200ms --hop 150ms") == printed("""
       time s      Hz  note  cents     dB
-       0.000  549.97  C#5     -14   -9.5
+       0.000  549.99  C#5     -14   -8.6
        0.150  549.99  C#5     -14   -9.9
        0.300  549.99  C#5     -14  -13.8
        0.450  549.99  C#5     -14  -17.7
-       0.600  550.13  C#5     -13  -24.2
+       0.600  549.99  C#5     -14  -19.0
       """)
     expect run_command("follow tones.wav 4")
       == refused("there's no partial 4: this sound has 3 partials")

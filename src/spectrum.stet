@@ -19,6 +19,12 @@ pub data Framing { window: Size, hop: Size } where 1 <= hop < window
 
 pub fn Framing.nearest_frame(self, sample: Size) -> Int { (sample + @hop / 2) / @hop }
 
+// A frame that would hang over an end of the recording is moved inward. Padding it with silence
+// would smear its peaks, and give wrong notes just where a trimmed recording has its attack.
+fn Framing.start_of(self, frame: Int, sample_count: Size) -> Int {
+  (frame * @hop - @window / 2).clamp(0, sample_count - @window)
+}
+
 // The four-term Blackman-Harris window. Its side lobes are 92 dB down, so the leakage from a loud
 // tone isn't taken for a quiet one.
 fn window_weights(size: Size) -> List<F64> {
@@ -38,27 +44,20 @@ fn apply_window(samples: [F32], weights: [F64], edit windowed: [F64]) {
   for at, sample in samples { windowed[at] = (F64(sample) - offset) * weights[at] }
 }
 
-// Returns the power in each bin of the frame that's centered on this sample. The recording is taken
-// to be silent beyond its ends. Powers are averaged over the channels, since mixing their samples
-// would cancel a tone that reaches two microphones in opposite phase.
+// Returns the power in each bin of the frame that begins at this sample. Powers are averaged over
+// the channels, since mixing their samples would cancel a tone that reaches two microphones in
+// opposite phase.
 fn power_spectrum(
   recording: Recording,
-  center: Int,
+  start: Int,
   weights: [F64],
   transform: Transform,
 ) -> List<F64> {
-  start = center - weights.size / 2
-  (first, end) = (max(0, -start), min(weights.size, recording.size() - start))
   scale = 2.0 / (F64(transform.size * recording.channels.size) * math.dot(weights, weights))
-
   var powers = List.filled(transform.size / 2 + 1, 0.0)
   var windowed = List.filled(transform.size, 0.0)
   for channel in recording.channels {
-    apply_window(
-      channel[start + first..start + end],
-      weights[first..end],
-      edit windowed[first..end],
-    )
+    apply_window(channel[start..start + weights.size], weights, edit windowed[..weights.size])
     for bin, square in transform.squared_magnitudes(windowed) { powers[bin] += square * scale }
   }
 
@@ -117,7 +116,8 @@ pub fn find_frames(recording: Recording, framing: Framing, floor_db: Floor) -> L
   transform = Transform(1 << (framing.window - 1).bit_width())
   hz_per_bin = F64(recording.rate) / F64(transform.size)
   parallel.filled_by(framing.nearest_frame(recording.size()) + 1, frame => {
-    powers = power_spectrum(recording, frame * framing.hop, weights, transform)
+    start = framing.start_of(frame, recording.size())
+    powers = power_spectrum(recording, start, weights, transform)
     Frame { peaks: find_peaks(powers, hz_per_bin, least_power), power: math.sum(powers) }
   })
 }

@@ -1,6 +1,6 @@
 import ./sounds { noise, rate, samples_of, sine, sound }
 
-// The bins are 7.8 Hz apart. In a sound of 200 ms, only the middle frame is clear of both ends.
+// The bins are 7.8 Hz apart, and a sound of 200 ms has five frames.
 const framing = Framing { window: 800, hop: 400 }
 
 fn middle_frame(recording: Recording, floor_db: F64 = 60.0) -> Frame {
@@ -21,6 +21,13 @@ test "a sine gives one peak, far finer than a bin, with all of its power" (tenth
 test "tones 40 Hz apart are told apart" {
   peaks = middle_frame(sound(200ms, time => sine(500.0, time) + sine(540.0, time))).peaks
   expect peaks.map(peak => peak.hz.round()) == [500.0, 540.0]
+}
+
+test "the first and last frames are as sharp as the others" {
+  recording = sound(200ms, time => 0.6 * sine(259.0, time) + sine(313.0, time))
+  for frame in find_frames(recording, framing, 60.0) {
+    expect frame.peaks.map(peak => peak.hz.round()) == [259.0, 313.0]
+  }
 }
 
 test "the floor is measured from the recording's own level" {
@@ -50,8 +57,8 @@ test "a tone's unfinished last cycle isn't taken for a rumble" {
 }
 
 test "a frame is centered on its time" {
-  click = sound(200ms, time => if time == 0.05 { 1.0 } else { 0.0 })
-  expect find_frames(click, framing, 60.0).find_max_by(frame => frame.power) == 1
+  click = sound(200ms, time => if time == 0.1 { 1.0 } else { 0.0 })
+  expect find_frames(click, framing, 60.0).find_max_by(frame => frame.power) == 2
 }
 
 test "a peak with an empty bin beside it stays on its own bin" {
