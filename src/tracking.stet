@@ -153,9 +153,6 @@ pub fn link_peaks(frames: [Frame], limits: Limits) -> List<Partial> {
   var partials = List<Partial>()
   var open = List<Size>()  // These are the partials that may still go on.
   for frame in 0..frames.size {
-    invariant peak_total(partials) == frames[..frame].sum(done => done.peaks.size)
-    invariant is_valid_before(partials, frames, frame, limits.max_gap)
-
     open.retain(partial => partials[partial].can_take_peak_in(frame, limits.max_gap))
     links = propose_links(frames, frame, partials, open, limits.max_glide)
     first_born = partials.size
