@@ -17,3 +17,24 @@
 5. No instrument is given more than one note, or a note outside its range.
 6. Partials are ranked by energy, the strongest first.
 7. A chord never claims more of the sound than there is.
+
+## Other rules
+- Samples may be integers of 8, 16, 24 or 32 bits, or floats of 32 or 64, in any number of channels.
+  A file that's cut short is refused. `-` reads standard input.
+- The channels' powers are averaged, so tones in opposite phase don't cancel. A constant offset
+  doesn't count as sound.
+- A recording that's shorter than one window is refused, and so is a moment past its end.
+- Frames within half a window of an end repeat the nearest whole frame. So the very first and last
+  milliseconds count for little in the energies.
+- Times are rounded down to whole samples, and the gap down to whole hops.
+- A chord is headed by the time of its frame, which may be half a hop from the moment asked for.
+  Chords come in the order that they were asked for.
+- When partials compete for a peak, the one heard most recently wins, and then the nearest in pitch.
+- A partial's length is the time that it sounds, without its gaps. Its listed frequency is a mean
+  that's weighted by power, so a chord's note may differ from the listed one if it glides.
+- Partials of equal energy are ranked by birth.
+- No pitch is doubled. If two partials round to one quarter tone, only the louder is played and
+  counted. Spare instruments rest.
+- Notes go to the instruments that have them nearest the middle of their ranges. Instruments with the
+  same range get theirs in no particular order.
+- Bad input or options exit with 2, and print no results. Output that can't be written exits with 1.

@@ -1,4 +1,83 @@
 # overtones
 
 Follows the overtones of a recorded sound through time, and reduces them to chords that an ensemble
-could play.
+could play. It finds spectral peaks in overlapping frames, refines their frequencies between bins,
+links them into *partials* (single tones that are born, glide and fade) and ranks those by energy.
+
+## Try it
+
+    stet build -o tmp/overtones
+    python3 examples/bell.py > tmp/bell.wav    # or use a WAV file of your own
+
+List the strongest partials:
+
+    $ tmp/overtones partials tmp/bell.wav --top 5
+    rank      Hz  note  cents  from s   to s  peak dB  energy
+       1  313.20  D#4     +12   0.000  5.000    -16.5   31.2%
+       2  524.00  C5       +2   0.000  3.960    -14.5   26.2%
+       3  131.50  C3       +9   0.000  5.000    -22.8   18.1%
+       4  259.00  C4      -17   0.000  5.000    -20.2   16.8%
+       5  782.30  G5       -4   0.000  2.010    -20.3    4.4%
+    5 of 10 partials, with 96.7% of the sound's energy
+
+Score two moments for a quartet. Each chord is the one that captures the most of the sound:
+
+    $ tmp/overtones chords tmp/bell.wav --at 0.2s --at 4.5s --ensemble flute,clarinet,violin,cello
+    At 0.200 s, the chord captures 88.2% of the sound
+    instrument  note  cents      Hz     dB  share  partial
+    flute       C5       +2  524.01  -16.4  37.4%        2
+    clarinet    C4      -17  259.00  -20.9  13.3%        4
+    violin      D#4     +12  313.20  -17.4  29.7%        1
+    cello       C3       +9  131.50  -23.1   7.9%        3
+
+    At 4.500 s, the chord captures 99.9% of the sound
+    instrument  note  cents      Hz     dB  share  partial
+    flute       rest
+    clarinet    C4      -17  259.01  -41.6  10.2%        4
+    violin      D#4     +11  313.19  -44.0   5.9%        1
+    cello       C3       +9  131.50  -32.5  83.8%        3
+
+Watch the partial of rank 2 frame by frame, list the standard instruments, or give your own ranges:
+
+    tmp/overtones follow tmp/bell.wav 2
+    tmp/overtones instruments
+    tmp/overtones chords tmp/bell.wav --at 1s --ensemble 'violin,violin,tuba,saw=Bb4:F#+6'
+
+Notes are at sounding pitch, with A4 at 440 Hz and middle C as C4. A `+` raises a note by a quarter
+tone, so the scale runs C4, C+4, C#4, C#+4, D4. `cents` is how far the partial lies above that note,
+and a full-scale sine is 0 dB.
+
+## Settings
+
+`partials`, `follow` and `chords` all take these. Ranks agree between runs with the same settings.
+
+| Option | Default | What it sets |
+|-|-|-|
+| `--window` | 100ms | The length of a frame. 100ms tells apart equally loud tones that differ by 40 Hz. Use a longer one for low or dense sounds |
+| `--hop` | a tenth of the window | The time from one frame to the next |
+| `--gap` | half the window | The longest silence that a partial survives |
+| `--min-length` | the window | Partials that sound for less than this are dropped |
+| `--glide` | 50 | How many cents a partial may move from one peak to its next |
+| `--floor` | 60 | Peaks that are more than this many dB below the highest sample are ignored. It's at most 80 |
+
+A frame blurs time by up to half a window each way, and one that straddles a sudden attack blurs
+pitch too. So for the chord of a strike in the middle of a recording, ask for half a window after it.
+
+## What's proved and what's tested
+
+Proved, for any peaks and any ensemble:
+- A peak belongs to at most one partial, and linking loses none. Short partials are dropped afterward.
+- A partial has at most one peak per frame, and never resumes after more silent frames than the
+  allowed gap. Turning `--gap` into a number of frames is only tested.
+- No partial has more energy than one that's ranked above it. Adding up its energy is only tested.
+- Each chord note comes from a partial that has a peak in the chord's frame. Finding the frame for a
+  moment, and rounding the peak to a quarter tone, are only tested.
+- Each instrument has a rest or one note, which is within its range. Reading ranges is only tested.
+
+Only tested:
+- Reading WAV files, the Fourier transform (against its definition), and the frequencies and levels
+  of peaks (against synthetic sounds, where a steady tone is found within 0.03 Hz).
+- Which peak continues which partial, and the limit on glides.
+- That no playable chord captures more (against trying every chord), that no pitch is doubled, and
+  that a share is never above 100%.
+- All that's printed.
