@@ -42,6 +42,32 @@ test "the allowed gap is never rounded up" {
   expect analyze(silence, Settings { gap: 0s }).max_gap == 0
 }
 
+// Counts the partials of a tone that rises by this many cents in each hop of 10 ms.
+fn partials_in_sweep(cents: F64, settings: Settings) -> Int {
+  growth = 2.0.ln() * cents / 12.0  // The frequency is 1000 * exp(growth * time).
+  recording = sound(120ms, time => sine(1000.0, (growth * time).exp() / growth))
+  analyze(recording, Settings { ..settings, min_length: 0s }).partials.size
+}
+
+// There's room for three different frames, so a sweep that's too fast breaks into three.
+test "a partial moves no faster than the glide allows, which is 50 cents by default" {
+  expect partials_in_sweep(49.0, Settings {}) == 1
+  expect partials_in_sweep(51.0, Settings {}) == 3
+  expect partials_in_sweep(51.0, Settings { glide: 52.0 }) == 1
+  expect partials_in_sweep(49.0, Settings { glide: 48.0 }) == 3
+}
+
+test "the floor decides which tones are partials, and is 60 dB by default" {
+  // The three tones are at 0, -59 and -61 dB.
+  recording = sound(200ms, time => {
+    sine(300.0, time) + 0.00112 * sine(700.0, time) + 0.00089 * sine(1500.0, time)
+  })
+
+  expect mean_frequencies(analyze(recording, Settings { floor: 58.0 })) == [300.0]
+  expect mean_frequencies(analyze(recording, Settings {})) == [300.0, 700.0]
+  expect mean_frequencies(analyze(recording, Settings { floor: 62.0 })) == [300.0, 700.0, 1500.0]
+}
+
 test "partials that sound for less than the minimum length are dropped" {
   recording = sound(200ms, time => sine(440.0, time))  // It has 21 frames.
   expect analyze(recording, Settings { min_length: 210ms }).partials.size == 1

@@ -96,6 +96,36 @@ test "chords prints nothing if a moment or an instrument is wrong" with scenario
   })
 }
 
+// A4 for 300 ms and then, after a pause of 200 ms, a short tone 77 cents higher and 20 dB quieter.
+fn two_notes() -> List<u8> {
+  wav_of(samples_of(700ms, time => {
+    if time < 0.3 { sine(440.0, time) } else if time < 0.5 { 0.0 } else { 0.1 * sine(460.0, time) }
+  }))
+}
+
+fn last_line(arguments: Str) -> Text {
+  run_command(arguments, input: two_notes()).stdout.lines().last() else ""
+}
+
+// Each case has settings, and the rank of the partial that the second tone is then in, or "rest".
+test "every command heeds the gap, the glide, the floor and the minimum length" with scenarios {
+  (settings, rank) = each(
+    ("", "2"),
+    ("--gap 300ms", "2"),
+    ("--glide 100", "2"),
+    ("--gap 300ms --glide 100", "1"),
+    ("--floor 15", "rest"),
+    ("--min-length 300ms", "rest"),
+  )
+
+  with_tool(() => {
+    count = if rank == "2" { "2 of 2 partials" } else { "1 of 1 partial" }
+    expect last_line("partials - {settings}").starts_with(count)
+    expect last_line("follow - 1 {settings}").starts_with(" 0.700") == (rank == "1")
+    expect last_line("chords - --at 0.6s --ensemble flute {settings}").ends_with(" {rank}")
+  })
+}
+
 test "instruments lists the standard ranges" with scenarios {
   with_tool(() => {
     expect run_command("instruments").stdout.lines().has("cello          C2:A5")

@@ -37,6 +37,24 @@ test "the floor is measured from the recording's own level" {
   expect middle_frame(recording, floor_db: 39.0).peaks.size == 1
 }
 
+test "the recording's level is its highest sample, in any channel and of either sign" {
+  var channels = List.filled(3, samples_of(10ms, _ => 0.25))
+  channels[each(0..3)][each(0, 40, 79)] = each(0.5, -0.5)
+  expect highest_sample(Recording { rate, channels }) == 0.5
+}
+
+// Averaging over two channels takes 3 dB from each tone, so the quiet one is 43 dB down.
+test "a loud channel sets the floor for a quiet one" {
+  var channels: List<List<F32>> = [
+    samples_of(200ms, time => sine(300.0, time)),
+    samples_of(200ms, time => 0.01 * sine(1100.0, time)),
+  ]
+
+  if each(false, true) { channels.reverse() }
+  expect middle_frame(Recording { rate, channels }, floor_db: 44.0).peaks.size == 2
+  expect middle_frame(Recording { rate, channels }, floor_db: 42.0).peaks.size == 1
+}
+
 test "channels in opposite phase don't cancel" {
   left = samples_of(200ms, time => sine(440.0, time))
   frame = middle_frame(Recording { rate, channels: [left, left.map(sample => -sample)] })
