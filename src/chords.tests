@@ -67,15 +67,65 @@ fn most_power(notes: [Note], ensemble: [Instrument]) -> Int {
   best
 }
 
-test "no other chord has more power, and no pitch is doubled" (pitches: Pitches, ranges: Ranges) {
-  ensemble = ranges.map(((a, b)) => Instrument { name: "x", lowest: min(a, b), highest: max(a, b) })
-  candidates = List.filled_by(pitches.size, at => {
+fn ensemble_of(ranges: [(Low, Low)]) -> List<Instrument> {
+  ranges.map(((a, b)) => Instrument { name: "x", lowest: min(a, b), highest: max(a, b) })
+}
+
+fn notes_of(pitches: [Pitch]) -> List<Note> {
+  List.filled_by(pitches.size, at => {
     Note { pitch: pitches[at], partial: at, point: Point { frame: 0, peak: at } }
   })
+}
 
+test "no other chord has more power, and no pitch is doubled" (pitches: Pitches, ranges: Ranges) {
+  (candidates, ensemble) = (notes_of(pitches), ensemble_of(ranges))
   notes = orchestrate(candidates, ensemble).filter_map(part => part)
   expect notes.sum(power_of) == most_power(candidates, ensemble)
   expect Set.of(notes.map(note => note.pitch)).size == notes.size
+}
+
+fn middle(instrument: Instrument) -> F64 { F64(instrument.lowest + instrument.highest) / 2.0 }
+
+fn squared_distance(instrument: Instrument, note: Note) -> F64 {
+  (F64(note.pitch) - middle(instrument)).powi(2)
+}
+
+// Tries every way of giving each note an instrument of its own.
+fn least_distance(notes: [Note], ensemble: [Instrument]) -> F64 {
+  first = notes.first() else return 0.0
+  var least = F64.infinity()
+  for at, instrument in ensemble {
+    if instrument.lowest <= first.pitch <= instrument.highest {
+      others = ensemble[..at] + ensemble[at + 1..]
+      least = min(least, squared_distance(instrument, first) + least_distance(notes[1..], others))
+    }
+  }
+
+  least
+}
+
+test "no other voicing is nearer the middles of the ranges" (pitches: Pitches, ranges: Ranges) {
+  ensemble = ensemble_of(ranges)
+  parts = orchestrate(notes_of(pitches), ensemble)
+  var distance = 0.0
+  for at, part in parts {
+    if part is some(note) { distance += squared_distance(ensemble[at], note) }
+  }
+
+  expect distance == least_distance(parts.filter_map(part => part), ensemble)
+}
+
+fn pitches_played(candidates: [Note], ensemble: Str) -> List<Pitch> {
+  orchestrate(candidates, instruments.parse_ensemble(ensemble)).filter_map(part => part?.pitch)
+}
+
+// The middles of the ranges are at 136 and 155. If both notes lie below them or both above, the
+// plain distances add up to the same whichever instrument has which.
+test "a viola stays below a violin, whichever is listed first and whichever note is louder" {
+  (low, high) = each((112, 120), (140, 150), (160, 170))
+  candidates = notes_of(each([low, high], [high, low]))
+  expect pitches_played(candidates, "viola,violin") == [low, high]
+  expect pitches_played(candidates, "violin,viola") == [high, low]
 }
 
 test "the ends of the widest range can be played, and nothing beyond" {
