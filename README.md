@@ -63,6 +63,10 @@ and a full-scale sine is 0 dB.
 A frame blurs time by up to half a window each way, and one that straddles a sudden attack blurs
 pitch too. So for the chord of a strike in the middle of a recording, ask for half a window after it.
 
+A frame has to hold four cycles of a tone, so the default window is good down to 40 Hz, just below a
+double bass's lowest E. Lower tones drift: 27.5 Hz is listed as 27.56, and 20 Hz may be split into two
+partials or missed. `--window 200ms` is good down to 20 Hz.
+
 ## What's proved and what's tested
 
 Proved, for any peaks and any ensemble:
@@ -76,7 +80,9 @@ Proved, for any peaks and any ensemble:
 
 Only tested:
 - Reading WAV files, the Fourier transform (against its definition), and the frequencies and levels
-  of peaks (against synthetic sounds, where a steady tone is found within 0.03 Hz).
+  of peaks (against synthetic sounds). With the default window, at the usual sample rates from 8,000
+  to 96,000 Hz, a lone steady tone is found within 0.03 Hz if it's at least 40 Hz from both 0 and half
+  the rate.
 - Which peak continues which partial, and the limit on glides.
 - That no playable chord captures more (against trying every chord), that no pitch is doubled, and
   that a share is never above 100%.

@@ -1,4 +1,4 @@
-import ./sounds { noise, sine, sound }
+import ./sounds { noise, sine, sound, steady_tone }
 
 fn mean_frequencies(analysis: Analysis) -> List<F64> {
   analysis.partials.map(partial => analysis.mean_hz(partial).round())
@@ -12,6 +12,33 @@ test "a long quiet tone outranks a loud one that dies quickly" {
   })
 
   expect mean_frequencies(analyze(recording, Settings {})) == [700.0, 300.0, 1500.0]
+}
+
+// Expects a sine that lasts for one window to be one partial, within 0.03 Hz in every frame.
+fn expect_true_pitch(window: Duration, rate: SampleRate, hz: F64, turns: F64) {
+  analysis = analyze(steady_tone(window, rate, hz, turns), Settings { window, hop: window / 2 })
+  expect analysis.partials.size == 1
+  for point in analysis.partials[0].points { expect analysis.peak_at(point).hz.is_near(hz, 0.03) }
+}
+
+const usual_rates: List<SampleRate> = [8000, 11_025, 16_000, 22_050, 32_000, 44_100, 48_000, 96_000]
+
+test "a steady tone from 40 Hz up is found within 0.03 Hz" (place: u16, phase: u8) {
+  for rate in usual_rates {
+    hz = 40.0 + (F64(rate) / 2.0 - 80.0) * F64(place) / 65_535.0
+    expect_true_pitch(100ms, rate, hz, F64(phase) / 256.0)
+  }
+}
+
+// Any nearer to 0 Hz or to half the rate, and a tone's peak runs into that of its mirror image.
+test "so are the lowest and the highest of those tones, in any phase" {
+  rate = each(usual_rates)
+  hz = each(40.0, F64(rate) / 2.0 - 40.0)
+  for eighths in 0..4 { expect_true_pitch(100ms, rate, hz, F64(eighths) / 8.0) }
+}
+
+test "a window of 200 ms reaches down to 20 Hz" {
+  expect_true_pitch(200ms, 44_100, each(20.0, 27.5), F64(each(0..4)) / 8.0)
 }
 
 test "a glide of an octave is one partial, which is at the right pitch all along" {

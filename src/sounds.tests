@@ -1,7 +1,7 @@
 // Makes sounds for tests, whose true frequencies and levels are known.
 import math { tau }
 import random
-import ./wav { Recording }
+import ./wav { Recording, SampleRate }
 
 pub const rate = 8000
 
@@ -14,6 +14,15 @@ pub fn samples_of(length: Duration, wave: fn(F64) -> F64) -> List<F32> {
 
 pub fn sound(length: Duration, wave: fn(F64) -> F64) -> Recording {
   Recording { rate, channels: [samples_of(length, wave)] }
+}
+
+// A sine at any sample rate, which begins `turns` of the way through its cycle.
+pub fn steady_tone(length: Duration, sample_rate: SampleRate, hz: F64, turns: F64) -> Recording {
+  samples = List.filled_by(length.ms() * sample_rate / 1000, at => {
+    F32(0.5 * sine(hz, F64(at) / F64(sample_rate) + turns / hz))
+  })
+
+  Recording { rate: sample_rate, channels: [samples] }
 }
 
 pub fn noise(length: Duration, seed: Int) -> Recording {
