@@ -4,6 +4,10 @@
 - **How do the samples arrive?** The spec doesn't say. The command reads an uncompressed WAV file.
 - **Is a partial "sounding" during a gap that it later resumes from?** Here it isn't. It needs a peak
   in the frame nearest the chosen moment.
+- **Is the gap measured in the sound or in the frames?** Here it's in the frames: each one in which a
+  partial has no peak is one hop of silence. Frames reach into a pause from both sides, so a real
+  pause can be bridged if it's shorter than the gap, a window and a hop together. With the defaults,
+  one of 140 ms may be, though the gap is 50 ms.
 - **What does a chord "capture"?** Here it's the share of that frame's power that lies in the partials
   its notes come from. Rounding a note to a quarter tone doesn't lower the share.
 - **May a note be moved by an octave to fit an instrument?** Here it may not, since the result would

@@ -46,6 +46,27 @@ pub type Analysis {
 // Returns the number of whole samples in a length of time.
 fn samples_in(length: Length, rate: SampleRate) -> i128 { i128(length.micros()) * rate / 1_000_000 }
 
+// Says that this many samples take no longer than `length`. Nothing is rounded.
+pub spec fn fits_in(samples: Int, rate: Int, length: Duration) -> Bool {
+  samples * 1_000_000 <= length.micros() * rate
+}
+
+// Says that `samples` is `length`, rounded down to whole samples.
+pub spec fn is_rounded_down(samples: Int, rate: Int, length: Duration) -> Bool {
+  fits_in(samples, rate, length) and not fits_in(samples + 1, rate, length)
+}
+
+// Says that no partial resumes after a silence that's longer than `gap`. Each frame in which it has
+// no peak is one hop of silence.
+spec fn Analysis.keeps_gap(self, gap: Duration) -> Bool {
+  every partial in @partials {
+    every at in 1..partial.points.size {
+      silent_frames = partial.points[at].frame - partial.points[at - 1].frame - 1
+      fits_in(silent_frames * @framing.hop, @rate, gap)
+    }
+  }
+}
+
 fn choose_framing(recording: Recording, settings: Settings) -> Framing {
   window = samples_in(settings.window, recording.rate)
   hop = samples_in(settings.hop else (settings.window / 10), recording.rate)
@@ -60,11 +81,45 @@ fn energy(frames: [Frame], partial: Partial) -> F64 {
   math.sum_of(partial.points, point => tracking.peak_at(frames, point).power)
 }
 
+// Puts the strongest first.
+fn rank(edit partials: List<Partial>, frames: [Frame]) {
+  claim is_permutation(partials, old partials)
+  claim if shares_no_peak(old partials) { shares_no_peak(partials) }
+  claim every lower in 0..partials.size {
+    every higher in 0..lower {
+      not (energy(frames, partials[lower]) > energy(frames, partials[higher]))
+    }
+  }
+
+  partials.sort_by(partial => -energy(frames, partial))
+}
+
 pub fn analyze(recording: Recording, settings: Settings) -> Analysis {
+  spec hop_asked = settings.hop else (settings.window / 10)
+  spec gap_asked = settings.gap else (settings.window / 2)
+
+  // The frames are those that the settings ask for.
+  claim if succeeds {
+    result.rate == recording.rate
+      and result.sample_count == recording.size()
+      and is_rounded_down(result.framing.window, recording.rate, settings.window)
+      and is_rounded_down(result.framing.hop, recording.rate, hop_asked)
+  }
+
+  // A partial that's silent beyond the gap that was asked for never resumes.
+  claim if succeeds { result.keeps_gap(gap_asked) }
+
+  // Nor is the limit any stricter than was asked for.
+  claim if succeeds and result.max_gap < result.frames.size {
+    not fits_in((result.max_gap + 1) * result.framing.hop, recording.rate, gap_asked)
+  }
+
   // No partial has more energy than one that's ranked above it.
   claim if succeeds {
-    every at in 1..result.partials.size {
-      not (result.energy_of(result.partials[at]) > result.energy_of(result.partials[at - 1]))
+    every lower in 0..result.partials.size {
+      every higher in 0..lower {
+        not (result.energy_of(result.partials[lower]) > result.energy_of(result.partials[higher]))
+      }
     }
   }
 
@@ -78,7 +133,7 @@ pub fn analyze(recording: Recording, settings: Settings) -> Analysis {
 
   min_length = samples_in(settings.min_length else settings.window, recording.rate)
   partials.retain(partial => i128(partial.points.size) * framing.hop >= min_length)
-  partials.sort_by(partial => -energy(frames, partial))
+  rank(edit partials, frames)
   Analysis {
     rate: recording.rate,
     sample_count: recording.size(),

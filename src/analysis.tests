@@ -61,6 +61,22 @@ test "a tone that pauses is one partial or two, as the allowed gap says" {
   expect mean_frequencies(analyze(recording, Settings { gap: 100_000_000h })) == [440.0]
 }
 
+type GapMs = Int where 0 <= it <= 200
+type HopMs = Int where 5 <= it <= 30
+
+// Frames hear a tone from up to half a window away, which is the most that they may add on each
+// side.
+test "a pause of the gap, a window and a hop always ends a partial" (gap: GapMs, hop: HopMs) {
+  resumes_at = 0.1 + F64(gap + 50 + hop) / 1000.0
+  recording = sound(500ms, time => if 0.1 <= time < resumes_at { 0.0 } else { sine(1000.0, time) })
+  analysis = analyze(recording, Settings { window: 50ms, hop: 1ms * hop, gap: 1ms * gap })
+  expect analysis.partials.size >= 2
+  for partial in analysis.partials {
+    expect analysis.seconds_at(partial.first().frame) >= resumes_at - 0.025
+      or analysis.seconds_at(partial.last().frame) <= 0.125
+  }
+}
+
 test "the allowed gap is never rounded up" {
   silence = sound(100ms, _ => 0.0)
   expect analyze(silence, Settings {}).max_gap == 5
