@@ -70,9 +70,12 @@ partials or missed. `--window 200ms` is good down to 20 Hz.
 ## What's proved and what's tested
 
 Proved, for any peaks and any ensemble:
-- A peak belongs to at most one partial, and linking loses none. Short partials are dropped afterward.
+- A peak belongs to at most one partial, and linking loses none. A partial is dropped afterward only
+  if it sounds for less than `--min-length`.
 - A partial has at most one peak per frame, and never resumes after a silence longer than `--gap`,
   where each frame in which it has no peak counts as one hop of silence.
+- A recording is analyzed whenever the frames overlap and fit in it, with the window, the hop, the
+  floor and the glide that were asked for.
 - No partial has more energy than one that's ranked above it. Adding up its energy is only tested.
 - Each chord note comes from a partial that has a peak in the chord's frame. Finding the frame for a
   moment, and rounding the peak to a quarter tone, are only tested.

@@ -51,9 +51,11 @@ pub spec fn fits_in(samples: Int, rate: Int, length: Duration) -> Bool {
   samples * 1_000_000 <= length.micros() * rate
 }
 
-// Says that `samples` is `length`, rounded down to whole samples.
-pub spec fn is_rounded_down(samples: Int, rate: Int, length: Duration) -> Bool {
-  fits_in(samples, rate, length) and not fits_in(samples + 1, rate, length)
+// Returns the most samples that fit in `length`.
+pub spec fn whole_samples(length: Length, rate: SampleRate) -> Int {
+  claim fits_in(result, rate, length) and not fits_in(result + 1, rate, length)
+
+  length.micros() * rate / 1_000_000
 }
 
 // Says that no partial resumes after a silence that's longer than `gap`. Each frame in which it has
@@ -95,15 +97,20 @@ fn rank(edit partials: List<Partial>, frames: [Frame]) {
 }
 
 pub fn analyze(recording: Recording, settings: Settings) -> Analysis {
-  spec hop_asked = settings.hop else (settings.window / 10)
+  spec window_asked = whole_samples(settings.window, recording.rate)
+  spec hop_asked = whole_samples(settings.hop else (settings.window / 10), recording.rate)
   spec gap_asked = settings.gap else (settings.window / 2)
+  spec length_asked = whole_samples(settings.min_length else settings.window, recording.rate)
+
+  // The frames have to fit in the recording and overlap, and nothing else is refused.
+  claim succeeds == (1 <= hop_asked < window_asked <= recording.size())
 
   // The frames are those that the settings ask for.
   claim if succeeds {
     result.rate == recording.rate
       and result.sample_count == recording.size()
-      and is_rounded_down(result.framing.window, recording.rate, settings.window)
-      and is_rounded_down(result.framing.hop, recording.rate, hop_asked)
+      and result.framing.window == window_asked
+      and result.framing.hop == hop_asked
   }
 
   // A partial that's silent beyond the gap that was asked for never resumes.
@@ -112,6 +119,18 @@ pub fn analyze(recording: Recording, settings: Settings) -> Analysis {
   // Nor is the limit any stricter than was asked for.
   claim if succeeds and result.max_gap < result.frames.size {
     not fits_in((result.max_gap + 1) * result.framing.hop, recording.rate, gap_asked)
+  }
+
+  // The partials are all those that sound for long enough, at the floor and the glide that were
+  // asked for.
+  claim if succeeds {
+    limits = tracking.Limits { max_gap: result.max_gap, max_glide: settings.glide }
+    linked = tracking.link_peaks(result.frames, limits)
+    identical(result.frames, spectrum.find_frames(recording, result.framing, settings.floor))
+      and is_permutation(
+        result.partials,
+        linked.filter(partial => partial.points.size * hop_asked >= length_asked),
+      )
   }
 
   // No partial has more energy than one that's ranked above it.
