@@ -77,8 +77,9 @@ Proved, for any peaks and any ensemble:
 - A recording is analyzed whenever the frames overlap and fit in it, with the window, the hop, the
   floor and the glide that were asked for.
 - No partial has more energy than one that's ranked above it. Adding up its energy is only tested.
-- Each chord note comes from a partial that has a peak in the chord's frame. Finding the frame for a
-  moment, and rounding the peak to a quarter tone, are only tested.
+- Every moment up to the recording's end has a chord, whose frame is within half a hop of that
+  moment's sample. Each of its notes comes from a partial that has a peak in that frame. Cutting the
+  frames out of the recording, and rounding a peak to a quarter tone, are only tested.
 - Each instrument has a rest or one note, which is within its range. Reading ranges is only tested.
 
 Only tested:

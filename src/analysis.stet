@@ -42,6 +42,7 @@ pub type Analysis {
   claim every partial in @partials { has_one_peak_per_frame(partial) }
   claim every partial in @partials { has_no_gap_beyond(partial, @max_gap) }
   claim every partial in @partials { has_real_peaks(partial, @frames) }
+  claim @framing.reaches(@frames.size, @sample_count)
 
 // Returns the number of whole samples in a length of time.
 fn samples_in(length: Length, rate: SampleRate) -> i128 { i128(length.micros()) * rate / 1_000_000 }
@@ -81,6 +82,14 @@ fn choose_framing(recording: Recording, settings: Settings) -> Framing {
 // Frames are evenly spaced, so the sum of a partial's powers is in proportion to its energy.
 fn energy(frames: [Frame], partial: Partial) -> F64 {
   math.sum_of(partial.points, point => tracking.peak_at(frames, point).power)
+}
+
+// `min_length` is in samples, and each peak stands for one hop of sound.
+fn drop_short(edit partials: List<Partial>, hop: Size, min_length: i128) {
+  claim partials == (old partials).filter(partial => partial.points.size * hop >= min_length)
+  claim if shares_no_peak(old partials) { shares_no_peak(partials) }
+
+  partials.retain(partial => i128(partial.points.size) * hop >= min_length)
 }
 
 // Puts the strongest first.
@@ -151,7 +160,7 @@ pub fn analyze(recording: Recording, settings: Settings) -> Analysis {
   var partials = tracking.link_peaks(frames, tracking.Limits { max_gap, max_glide: settings.glide })
 
   min_length = samples_in(settings.min_length else settings.window, recording.rate)
-  partials.retain(partial => i128(partial.points.size) * framing.hop >= min_length)
+  drop_short(edit partials, framing.hop, min_length)
   rank(edit partials, frames)
   Analysis {
     rate: recording.rate,
@@ -170,8 +179,21 @@ pub fn Analysis.seconds_at(self, frame: Size) -> F64 { F64(frame * @framing.hop)
 
 pub fn Analysis.length(self) -> Duration { 1s * @sample_count / @rate }
 
+pub spec fn Analysis.has_ended_by(self, moment: Length) -> Bool {
+  whole_samples(moment, @rate) > @sample_count
+}
+
+// Says that there's such a frame, and that it's centered within half a hop of the moment's sample.
+pub spec fn Analysis.is_nearest_frame(self, frame: Int, moment: Length) -> Bool {
+  distance = (frame * @framing.hop - whole_samples(moment, @rate)).abs()
+  0 <= frame < @frames.size and 2 * distance <= @framing.hop
+}
+
 // Returns the frame that's nearest to the moment, or none if the recording has ended by then.
 pub fn Analysis.frame_at(self, moment: Length) -> Size? {
+  claim (result is none) == @has_ended_by(moment)
+  claim if result is some(frame) { @is_nearest_frame(frame, moment) }
+
   sample = samples_in(moment, @rate)
   if sample > @sample_count { return none }
   @framing.nearest_frame(Int(sample))

@@ -1,7 +1,7 @@
 // Reduces the partials that sound in one frame to a chord for an ensemble.
 import graph
 import math
-import ./analysis { Analysis }
+import ./analysis { Analysis, Length }
 import ./instruments { Instrument }
 import ./pitch { Pitch }
 import ./tracking { Point }
@@ -96,13 +96,18 @@ fn orchestrate(candidates: [Note], ensemble: [Instrument]) -> List<Note?> {
   parts
 }
 
-pub fn chord_at(sound: Analysis, frame: Size, ensemble: [Instrument]) -> Chord {
-  require frame < sound.frames.size
-  claim is_playable(result.parts, ensemble)
-  claim every part in result.parts {
-    if part is some(note) { is_sounding(sound, frame, note) }
+// Returns none if the recording has ended by then.
+pub fn chord_at(sound: Analysis, moment: Length, ensemble: [Instrument]) -> Chord? {
+  claim (result is none) == sound.has_ended_by(moment)
+  claim if result is some(chord) { sound.is_nearest_frame(chord.frame, moment) }
+  claim if result is some(chord) { is_playable(chord.parts, ensemble) }
+  claim if result is some(chord) {
+    every part in chord.parts {
+      if part is some(note) { is_sounding(sound, chord.frame, note) }
+    }
   }
 
+  frame = try sound.frame_at(moment)
   Chord { frame, parts: orchestrate(sounding_notes(sound, frame), ensemble) }
 }
 

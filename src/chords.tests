@@ -2,8 +2,8 @@ import ./analysis { Settings }
 import ./sounds { noise, sine, sound }
 
 // Gives each instrument's note or a dash, and then the captured share in percent.
-fn played(analyzed: Analysis, frame: Size, ensemble: Str) -> Text {
-  chord = chord_at(analyzed, frame, instruments.parse_ensemble(ensemble))
+fn played(analyzed: Analysis, moment: Length, ensemble: Str) -> Text {
+  chord = chord_at(analyzed, moment, instruments.parse_ensemble(ensemble)) else return "ended"
   names = chord.parts.map(part => part.map(note => pitch.name(note.pitch)) else "-")
   "{names.join(" ")} {(100.0 * chord.share_of(analyzed)).round()}"
 }
@@ -19,22 +19,23 @@ fn triad() -> Analysis {
 
 test "the loudest partials within reach are played, and spare instruments rest" {
   analyzed = triad()
-  expect played(analyzed, 10, "cello") == "A4 64"
-  expect played(analyzed, 10, "tuba") == "A2 29"
-  expect played(analyzed, 10, "flute,cello") == "A4 A2 93"
-  expect played(analyzed, 10, "cello,flute,clarinet") == "A2 E6 A4 100"
-  expect played(analyzed, 10, "piccolo,whistle=C7:C8") == "E6 - 7"
+  expect played(analyzed, 100ms, "cello") == "A4 64"
+  expect played(analyzed, 100ms, "tuba") == "A2 29"
+  expect played(analyzed, 100ms, "flute,cello") == "A4 A2 93"
+  expect played(analyzed, 100ms, "cello,flute,clarinet") == "A2 E6 A4 100"
+  expect played(analyzed, 100ms, "piccolo,whistle=C7:C8") == "E6 - 7"
 }
 
 test "a loud note moves to another instrument to make room for a quieter one" {
-  expect played(triad(), 10, "low=A2:A5,high=A4:A#6") == "A2 A4 93"
-  expect played(triad(), 10, "wide=A2:A6,one=A4:A4") == "A2 A4 93"
-  expect played(triad(), 10, "fits=A2:A4,edge=A4:D6,top=E6:E6") == "A2 A4 E6 100"
+  expect played(triad(), 100ms, "low=A2:A5,high=A4:A#6") == "A2 A4 93"
+  expect played(triad(), 100ms, "wide=A2:A6,one=A4:A4") == "A2 A4 93"
+  expect played(triad(), 100ms, "fits=A2:A4,edge=A4:D6,top=E6:E6") == "A2 A4 E6 100"
 }
 
 test "two partials on one quarter tone make one note, from the louder" {
   recording = sound(200ms, time => 0.1 * sine(3490.0, time) + 0.2 * sine(3550.0, time))
-  expect played(analysis.analyze(recording, Settings {}), 10, "piccolo,piccolo=A7:A7") == "- A7 80"
+  expect played(analysis.analyze(recording, Settings {}), 100ms, "piccolo,piccolo=A7:A7")
+    == "- A7 80"
 }
 
 test "a partial gives no note before its birth, during a gap or after its end" {
@@ -42,8 +43,26 @@ test "a partial gives no note before its birth, during a gap or after its end" {
     sound(1s, time => if 0.2 <= time < 0.3 or 0.6 <= time < 0.7 { sine(440.0, time) } else { 0.0 })
   analyzed = analysis.analyze(recording, Settings { gap: 1s })
   expect analyzed.partials.size == 1
-  expect [10, 25, 45, 65, 90].map(frame => played(analyzed, frame, "flute"))
+  expect [100ms, 250ms, 450ms, 650ms, 900ms].map(moment => played(analyzed, moment, "flute"))
     == ["- 0", "A4 100", "- 0", "A4 100", "- 0"]
+}
+
+type HopMicros = Int where 2000 <= it < 30_000
+
+// Each note lasts for 100 ms, and is asked for 30 ms from each end. A frame is 30 ms long, and may
+// be 15 ms from the moment, so it hears that note alone.
+test "a chord has the note of a melody that sounds at that moment" (hop: HopMicros) {
+  melody = [440.0, 880.0, 659.3, 1760.0]
+  recording = sound(400ms, time => sine(melody[(10.0 * time).to_int_clamped(0, 3)], time))
+  analyzed = analysis.analyze(recording, Settings { window: 30ms, hop: 1us * hop })
+  for at, name in ["A4", "A5", "E5", "A6"] {
+    expect played(analyzed, 100ms * at + 30ms, "flute") == "{name} 100"
+    expect played(analyzed, 100ms * at + 70ms, "flute") == "{name} 100"
+  }
+
+  expect played(analyzed, 0s, "flute") == "A4 100"
+  expect played(analyzed, 400ms, "flute") == "A6 100"
+  expect played(analyzed, 401ms, "flute") == "ended"
 }
 
 type Low = Int where 0 <= it < 8
@@ -141,6 +160,7 @@ test "a chord never captures more than there is" (seed: Int) {
   analyzed = analysis.analyze(noise(8ms, seed), Settings { window: 8ms, hop: 4ms, min_length: 0s })
   ensemble = List.filled(12, Instrument { name: "x", lowest: 24, highest: 263 })
   for frame in 0..analyzed.frames.size {
-    expect 0.0 < chord_at(analyzed, frame, ensemble).share_of(analyzed) <= 1.0 + 1e-12
+    chord = chord_at(analyzed, 4ms * frame, ensemble) else panic("each frame is at a moment")
+    expect 0.0 < chord.share_of(analyzed) <= 1.0 + 1e-12
   }
 }

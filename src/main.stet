@@ -61,11 +61,11 @@ fn score(file: cli.FileOrDash, scoring: Scoring, settings: Settings) -> Text {
 
   sound = analyze_file(file, settings)
   printed = scoring.moments.map(moment => {
-    frame = sound.frame_at(moment) else fail Refusal {
+    chord = chords.chord_at(sound, moment, ensemble) else fail Refusal {
       message: "--at {moment} is past the recording's end, at {sound.length()}",
     }
 
-    report.chord(sound, chords.chord_at(sound, frame, ensemble), ensemble)
+    report.chord(sound, chord, ensemble)
   })
 
   printed.join("\n")

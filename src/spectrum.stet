@@ -19,6 +19,11 @@ pub data Framing { window: Size, hop: Size } where 1 <= hop < window
 
 pub fn Framing.nearest_frame(self, sample: Size) -> Int { (sample + @hop / 2) / @hop }
 
+// Says that this many frames are enough to include the one that's nearest to the sample.
+pub spec fn Framing.reaches(self, frame_count: Int, sample: Int) -> Bool {
+  sample + @hop / 2 < frame_count * @hop
+}
+
 // A frame that would hang over an end of the recording is moved inward. Padding it with silence
 // would smear its peaks, and give wrong notes just where a trimmed recording has its attack.
 fn Framing.start_of(self, frame: Int, sample_count: Size) -> Int {
@@ -110,6 +115,7 @@ fn highest_sample(recording: Recording) -> F64 {
 // that are more than `floor_db` below a sine as tall as the recording's highest sample.
 pub fn find_frames(recording: Recording, framing: Framing, floor_db: Floor) -> List<Frame> {
   require framing.window <= recording.size()
+  claim framing.reaches(result.size, recording.size())
 
   least_power = highest_sample(recording).powi(2) / 2.0 * 10.0.pow(-floor_db / 10.0)
   weights = window_weights(framing.window)
