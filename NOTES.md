@@ -18,7 +18,7 @@
 2. A partial has at most one peak per frame.
 3. A partial that's silent beyond the allowed gap never resumes.
 4. Each note of a chord is the nearest quarter tone to a partial that's sounding at that moment.
-5. No instrument is given more than one note, or a note outside its range.
+5. No instrument is given more than one note, or a note outside its range. No partial is given to two.
 6. Partials are ranked by energy, the strongest first.
 7. A chord never claims more of the sound than there is.
 

@@ -81,6 +81,10 @@ Proved, for any peaks and any ensemble:
   moment's sample. Each of its notes comes from a partial that has a peak in that frame. Cutting the
   frames out of the recording, and rounding a peak to a quarter tone, are only tested.
 - Each instrument has a rest or one note, which is within its range. Reading ranges is only tested.
+- No partial and no pitch is given to two instruments.
+
+Those last two rest on a library that assigns notes to instruments. Its answer is checked on every
+call: a note that's out of range is left out, and one that's given out twice stops the program.
 
 Only tested:
 - Reading WAV files, the Fourier transform (against its definition), and the frequencies and levels
@@ -88,6 +92,5 @@ Only tested:
   to 96,000 Hz, a lone steady tone is found within 0.03 Hz if it's at least 40 Hz from both 0 and half
   the rate.
 - Which peak continues which partial, and the limit on glides.
-- That no playable chord captures more (against trying every chord), that no pitch is doubled, and
-  that a share is never above 100%.
+- That no playable chord captures more (against trying every chord), and that a share is never above 100%.
 - All that's printed.

@@ -27,6 +27,30 @@ pub spec fn is_playable(parts: [Note?], ensemble: [Instrument]) -> Bool {
   }
 }
 
+pub spec fn doubles_no_partial(parts: [Note?]) -> Bool {
+  every i, one in parts {
+    every j, other in parts {
+      if i != j and one is some(a) and other is some(b) { a.partial != b.partial }
+    }
+  }
+}
+
+pub spec fn doubles_no_pitch(parts: [Note?]) -> Bool {
+  every i, one in parts {
+    every j, other in parts {
+      if i != j and one is some(a) and other is some(b) { a.pitch != b.pitch }
+    }
+  }
+}
+
+spec fn has_distinct_pitches(notes: [Note]) -> Bool {
+  every i, a in notes {
+    every j, b in notes {
+      if i != j { a.pitch != b.pitch }
+    }
+  }
+}
+
 spec fn is_drawn_from(parts: [Note?], notes: [Note]) -> Bool {
   every part in parts {
     if part is some(note) { notes.has(note) }
@@ -66,11 +90,14 @@ fn voice(notes: [Note], ensemble: [Instrument]) -> List<Note?>? {
     is_playable(voiced, ensemble) and is_drawn_from(voiced, notes)
   }
 
+  claim if has_distinct_pitches(notes) and result is some(voiced) { doubles_no_pitch(voiced) }
+
   costs = ensemble.flat_map(instrument => notes.map(note => strain(instrument, note.pitch)))
   var parts = List<Note?>()
   for at, choice in graph.min_cost_assignment(ensemble.size, notes.size, costs) {
     part = choice.map(column => notes[Int(column)])
     if part is some(note) and not ensemble[at].can_play(note.pitch) { return none }
+    if part is not none and parts.has(part) { panic("an assignment uses each note only once") }
     parts.push(part)
   }
 
@@ -82,10 +109,14 @@ fn voice(notes: [Note], ensemble: [Instrument]) -> List<Note?>? {
 // no other chord has more power. No pitch is doubled.
 fn orchestrate(candidates: [Note], ensemble: [Instrument]) -> List<Note?> {
   claim is_playable(result, ensemble) and is_drawn_from(result, candidates)
+  claim doubles_no_pitch(result)
 
   var parts: List<Note?> = List.filled(ensemble.size, none)
   var chosen = List<Note>(), tried = Set<Pitch>()
   for note in candidates {
+    invariant has_distinct_pitches(chosen)
+    invariant every earlier in chosen { tried.has(earlier.pitch) }
+
     if chosen.size == ensemble.size { break }
     if tried.has(note.pitch) { continue }
     tried.add(note.pitch)
@@ -101,6 +132,10 @@ pub fn chord_at(sound: Analysis, moment: Length, ensemble: [Instrument]) -> Chor
   claim (result is none) == sound.has_ended_by(moment)
   claim if result is some(chord) { sound.is_nearest_frame(chord.frame, moment) }
   claim if result is some(chord) { is_playable(chord.parts, ensemble) }
+  claim if result is some(chord) {
+    doubles_no_partial(chord.parts) and doubles_no_pitch(chord.parts)
+  }
+
   claim if result is some(chord) {
     every part in chord.parts {
       if part is some(note) { is_sounding(sound, chord.frame, note) }
