@@ -82,9 +82,12 @@ Proved, for any peaks and any ensemble:
   frames out of the recording, and rounding a peak to a quarter tone, are only tested.
 - Each instrument has a rest or one note, which is within its range. Reading ranges is only tested.
 - No partial and no pitch is given to two instruments.
+- No instrument rests, or plays a quieter partial, while a pitch that's sounding within its range
+  goes unplayed.
 
-Those last two rest on a library that assigns notes to instruments. Its answer is checked on every
-call: a note that's out of range is left out, and one that's given out twice stops the program.
+Those last three rest on a library that assigns notes to instruments, so they're checked on every
+call. A note that would be out of range is left out. One that's given out twice or passed over would
+stop the program, and only tests show that this doesn't happen.
 
 Only tested:
 - Reading WAV files, the Fourier transform (against its definition), and the frequencies and levels

@@ -51,6 +51,33 @@ spec fn has_distinct_pitches(notes: [Note]) -> Bool {
   }
 }
 
+spec fn is_as_loud(sound: Analysis, note: Note, power: F64) -> Bool {
+  Point { frame, peak } = note.point
+  frame < sound.frames.size
+    and peak < sound.frames[frame].peaks.size
+    and sound.frames[frame].peaks[peak].power >= power
+}
+
+// Says that this pitch is played from a peak with at least this power, or else that everyone who
+// could reach it is playing something that loud.
+pub spec fn makes_room_for(
+  sound: Analysis,
+  parts: [Note?],
+  ensemble: [Instrument],
+  wanted: Pitch,
+  power: F64,
+) -> Bool {
+  is_played = any part in parts {
+    part is some(note) and note.pitch == wanted and is_as_loud(sound, note, power)
+  }
+
+  is_played or every at, instrument in ensemble {
+    if instrument.lowest <= wanted <= instrument.highest {
+      at < parts.size and parts[at] is some(note) and is_as_loud(sound, note, power)
+    }
+  }
+}
+
 spec fn is_drawn_from(parts: [Note?], notes: [Note]) -> Bool {
   every part in parts {
     if part is some(note) { notes.has(note) }
@@ -60,6 +87,13 @@ spec fn is_drawn_from(parts: [Note?], notes: [Note]) -> Bool {
 // Returns a note for each partial that has a peak in this frame, the loudest first.
 fn sounding_notes(sound: Analysis, frame: Size) -> List<Note> {
   claim every note in result { is_sounding(sound, frame, note) }
+  claim every partial in sound.partials {
+    every point in partial.points {
+      if point.frame == frame {
+        any note in result { note.point == point }
+      }
+    }
+  }
 
   var notes = List<Note>()
   for at, partial in sound.partials {
@@ -127,6 +161,26 @@ fn orchestrate(candidates: [Note], ensemble: [Instrument]) -> List<Note?> {
   parts
 }
 
+// Returns whether someone who could play this note rests or has a quieter one, though the note's
+// pitch isn't played from a partial that's as loud.
+fn passes_over(sound: Analysis, parts: [Note?], ensemble: [Instrument], wanted: Note) -> Bool {
+  require parts.size == ensemble.size
+  claim result
+    or makes_room_for(sound, parts, ensemble, wanted.pitch, sound.peak_at(wanted.point).power)
+
+  power = sound.peak_at(wanted.point).power
+  var has_room = false
+  for at, part in parts {
+    if part is some(note) and sound.peak_at(note.point).power >= power {
+      if note.pitch == wanted.pitch { return false }
+    } else if ensemble[at].can_play(wanted.pitch) {
+      has_room = true
+    }
+  }
+
+  has_room
+}
+
 // Returns none if the recording has ended by then.
 pub fn chord_at(sound: Analysis, moment: Length, ensemble: [Instrument]) -> Chord? {
   claim (result is none) == sound.has_ended_by(moment)
@@ -142,8 +196,28 @@ pub fn chord_at(sound: Analysis, moment: Length, ensemble: [Instrument]) -> Chor
     }
   }
 
+  // No instrument rests, or plays a quieter partial, while one that it could reach goes unheard.
+  claim if result is some(chord) {
+    every partial in sound.partials {
+      every point in partial.points {
+        if point.frame == chord.frame {
+          peak = sound.frames[point.frame].peaks[point.peak]
+          makes_room_for(sound, chord.parts, ensemble, pitch.nearest(peak.hz), peak.power)
+        }
+      }
+    }
+  }
+
   frame = try sound.frame_at(moment)
-  Chord { frame, parts: orchestrate(sounding_notes(sound, frame), ensemble) }
+  candidates = sounding_notes(sound, frame)
+  parts = orchestrate(candidates, ensemble)
+
+  // The assignment library claims nothing about its choices, so the last claim rests on this check.
+  if candidates.any(note => passes_over(sound, parts, ensemble, note)) {
+    panic("the chord with the most power passes over no partial")
+  }
+
+  Chord { frame, parts }
 }
 
 // Returns the share of its frame's power that's in the note's partial.

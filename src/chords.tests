@@ -1,5 +1,6 @@
 import ./analysis { Settings }
 import ./sounds { noise, sine, sound }
+import ./spectrum { Peak }
 
 // Gives each instrument's note or a dash, and then the captured share in percent.
 fn played(analyzed: Analysis, moment: Length, ensemble: Str) -> Text {
@@ -45,6 +46,17 @@ test "a partial gives no note before its birth, during a gap or after its end" {
   expect analyzed.partials.size == 1
   expect [100ms, 250ms, 450ms, 650ms, 900ms].map(moment => played(analyzed, moment, "flute"))
     == ["- 0", "A4 100", "- 0", "A4 100", "- 0"]
+}
+
+test "the last check notices a needless rest, and a quieter note in place of a louder" {
+  analyzed = triad()
+  [a4, a2, _] = sounding_notes(analyzed, 10) else panic("a triad has three notes")
+  ensemble = instruments.parse_ensemble("cello,tuba")
+  expect passes_over(analyzed, [none, none], ensemble, a4)
+  expect passes_over(analyzed, [a2, none], ensemble, a4)
+  expect passes_over(analyzed, [a4, none], ensemble, a2)
+  expect not passes_over(analyzed, [a4, none], ensemble, a4)
+  expect not passes_over(analyzed, [a4, a2], ensemble, a2)
 }
 
 type HopMicros = Int where 2000 <= it < 30_000
@@ -154,6 +166,34 @@ test "the ends of the widest range can be played, and nothing beyond" {
   })
 
   expect orchestrate(candidates, List.filled(3, widest)).count(part => part is not none) == 2
+}
+
+// Tries every way of giving each instrument a rest, or a peak in its range on a pitch of its own.
+fn most_peak_power(peaks: [Peak], ensemble: [Instrument]) -> F64 {
+  first = ensemble.first() else return 0.0
+  var best = most_peak_power(peaks, ensemble[1..])
+  for peak in peaks {
+    if first.lowest <= pitch.nearest(peak.hz) <= first.highest {
+      others = peaks.filter(other => pitch.nearest(other.hz) != pitch.nearest(peak.hz))
+      best = max(best, peak.power + most_peak_power(others, ensemble[1..]))
+    }
+  }
+
+  best
+}
+
+// This runs from real peaks to the share that's printed. High in noise, partials share pitches.
+test "the chords of noise capture as much as any could" (seed: Int, ranges: Ranges) {
+  analyzed =
+    analysis.analyze(noise(40ms, seed), Settings { window: 40ms, hop: 10ms, min_length: 0s })
+  ensemble = ensemble_of(ranges).map(small => {
+    Instrument { ..small, lowest: 204 + small.lowest, highest: 204 + small.highest }
+  })
+
+  chord = chord_at(analyzed, 10ms, ensemble) else panic("this moment is in the recording")
+  frame = analyzed.frames[1]
+  expect chord.share_of(analyzed)
+    .is_near(most_peak_power(frame.peaks, ensemble) / frame.power, 1e-12)
 }
 
 test "a chord never captures more than there is" (seed: Int) {
