@@ -62,6 +62,31 @@ test "channels in opposite phase don't cancel" {
   expect frame.peaks[0].power.is_near(0.5, 1e-5)
 }
 
+test "every channel counts equally" {
+  channels: List<List<F32>> =
+    [300.0, 700.0, 1100.0].map(hz => { samples_of(200ms, time => sine(hz, time)) })
+
+  peaks = middle_frame(Recording { rate, channels }).peaks
+  expect peaks.map(peak => peak.hz.round()) == [300.0, 700.0, 1100.0]
+  for peak in peaks { expect peak.power.is_near(0.5 / 3.0, 1e-5) }
+}
+
+// Shares are measured against this power. It's worked out here from the samples, with no transform.
+test "a frame's power is the weighted mean square of the samples around its time" (
+  seed: Int,
+  extra: u8,
+) {
+  (window, recording) = (2 + Int(extra), noise(40ms, seed))
+  (hop, weights) = (window / 2, window_weights(window))
+  for at, frame in find_frames(recording, Framing { window, hop }, 80.0) {
+    start = min(max(at * hop - window / 2, 0), 320 - window)
+    samples = recording.channels[0][start..start + window].map(sample => F64(sample))
+    mean = math.dot(samples, weights) / math.sum(weights)
+    windowed = List.filled_by(window, k => (samples[k] - mean) * weights[k])
+    expect frame.power.is_near(math.dot(windowed, windowed) / math.dot(weights, weights), 1e-12)
+  }
+}
+
 test "silence has no peaks and no power, even with a constant offset" {
   offset = each(0.0, 0.3)
   frames = find_frames(sound(200ms, _ => offset), framing, 80.0)
