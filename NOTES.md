@@ -33,6 +33,7 @@
 - Times are rounded down to whole samples, and the gap down to whole hops.
 - A chord is headed by the time of its frame, which may be half a hop from the moment asked for.
   Chords come in the order that they were asked for.
+- A partial goes on only to the peak just below or just above its last one, and never jumps over one.
 - When partials compete for a peak, the one heard most recently wins, and then the nearest in pitch.
 - A partial's length is the time that it sounds, without its gaps. Its listed frequency is a mean
   that's weighted by power, so a chord's note may differ from the listed one if it glides.

@@ -94,6 +94,6 @@ Only tested:
   of peaks (against synthetic sounds). With the default window, at the usual sample rates from 8,000
   to 96,000 Hz, a lone steady tone is found within 0.03 Hz if it's at least 40 Hz from both 0 and half
   the rate.
-- Which peak continues which partial, and the limit on glides.
+- Which peak continues which partial, and the limit on glides (against a plain model).
 - That no playable chord captures more (against trying every chord), and that a share is never above 100%.
 - All that's printed.
