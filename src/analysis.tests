@@ -14,6 +14,23 @@ test "a long quiet tone outranks a loud one that dies quickly" {
   expect mean_frequencies(analyze(recording, Settings {})) == [700.0, 300.0, 1500.0]
 }
 
+test "partials of equal energy are ranked by birth" {
+  frames: List<Frame> =
+    [1.0, 2.0, 1.0, 2.0].map(power => { Frame { peaks: [Peak { hz: 440.0, power }], power } })
+
+  var partials = List.filled_by(4, frame => Partial { points: [Point { frame, peak: 0 }] })
+  rank(edit partials, frames)
+  expect partials.map(partial => partial.first().frame) == [1, 3, 0, 2]
+}
+
+// The frequency is 400 + 100 * time, and the power falls as exp(-8 * time). With the first frames
+// repeating the one at 50 ms, the power is centered on 0.136 s. A plain mean would be 450.
+test "a partial's frequency is nearest to where it's loud" {
+  recording = sound(1s, time => (-4.0 * time).exp() * sine(400.0 + 50.0 * time, time))
+  analysis = analyze(recording, Settings {})
+  expect analysis.mean_hz(analysis.partials[0]).is_near(413.6, 0.1)
+}
+
 // Expects a sine that lasts for one window to be one partial, within 0.03 Hz in every frame.
 fn expect_true_pitch(window: Duration, rate: SampleRate, hz: F64, turns: F64) {
   analysis = analyze(steady_tone(window, rate, hz, turns), Settings { window, hop: window / 2 })
@@ -80,6 +97,7 @@ test "a pause of the gap, a window and a hop always ends a partial" (gap: GapMs,
 test "the allowed gap is never rounded up" {
   silence = sound(100ms, _ => 0.0)
   expect analyze(silence, Settings {}).max_gap == 5
+  expect analyze(silence, Settings { window: 60ms, hop: 10ms }).max_gap == 3
   expect analyze(silence, Settings { gap: 29ms }).max_gap == 2
   expect analyze(silence, Settings { gap: 30ms }).max_gap == 3
   expect analyze(silence, Settings { gap: 0s }).max_gap == 0

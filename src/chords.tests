@@ -196,6 +196,11 @@ test "the chords of noise capture as much as any could" (seed: Int, ranges: Rang
     .is_near(most_peak_power(frame.peaks, ensemble) / frame.power, 1e-12)
 }
 
+test "a note is played even if that pushes the others to the ends of the widest ranges" {
+  ensemble = "all=Cb0:B#+9,upper=C5:B#+9,one=F#7:F#7"
+  expect pitches_played(notes_of([204, 144, 22]), ensemble) == [22, 144, 204]
+}
+
 test "a chord never captures more than there is" (seed: Int) {
   analyzed = analysis.analyze(noise(8ms, seed), Settings { window: 8ms, hop: 4ms, min_length: 0s })
   ensemble = List.filled(12, Instrument { name: "x", lowest: 24, highest: 263 })

@@ -1,10 +1,13 @@
 // These tests run the real main on a simulated machine.
 import server/scenarios { CommandResult, run_command }
-import ./sounds { samples_of, sine }
+import ./sounds { noise, samples_of, sine }
 import ./wav_files { format_fields, wav_file }
 
-fn wav_of(samples: [F32]) -> List<u8> {
-  wav_file(format_fields(3, 32), samples.flat_map(sample => copy sample.bits().le_bytes()[..]))
+fn wav_of(samples: [F32], rate: u32 = 8000) -> List<u8> {
+  wav_file(
+    format_fields(3, 32, rate: rate),
+    samples.flat_map(sample => copy sample.bits().le_bytes()[..]),
+  )
 }
 
 // A steady A2, a C#5 that's 14 cents flat and fades, and a quarter tone that enters at 0.3 s.
@@ -85,6 +88,67 @@ test "chords follows the sound as it changes" with scenarios {
   })
 }
 
+// This is played back at twice the speed. So it lasts for 0.5 s, and has a steady 3,000 Hz and a
+// quieter tone that rises from 800 Hz by 400 Hz a second.
+fn fast_glide() -> List<u8> {
+  samples = samples_of(1s, time => sine(1500.0, time) + 0.5 * sine(400.0 + 50.0 * time, time))
+  wav_of(samples, rate: 16_000)
+}
+
+fn rows_of(arguments: Str, input: [u8]) -> List<Text> {
+  run_command(arguments, input).stdout.lines().map(line => line.words().list().join(" "))
+}
+
+test "a gliding partial has the note of each moment, at any sample rate" with scenarios {
+  with_tool(() => {
+    expect rows_of("chords - --at 0.4s --at 0.1s --ensemble oboe", fast_glide()) == [
+      "At 0.400 s, the chord captures 20.0% of the sound",
+      "instrument note cents Hz dB share partial",
+      "oboe A#+5 +1 960.00 -6.0 20.0% 2",
+      "",
+      "At 0.100 s, the chord captures 20.0% of the sound",
+      "instrument note cents Hz dB share partial",
+      "oboe G#5 +19 840.00 -6.0 20.0% 2",
+    ]
+
+    path = rows_of("follow - 2", fast_glide())
+    expect path[11] == "0.100 840.00 G#5 +19 -6.0" and path[41] == "0.400 960.00 A#+5 +1 -6.0"
+    expect run_command("chords - --at 0.6s --ensemble oboe", input: fast_glide())
+      == refused("--at 600ms is past the recording's end, at 500ms")
+  })
+}
+
+// The quiet tone has a fifth of the power.
+test "what's under the floor still counts as part of the sound" with scenarios {
+  with_tool(() => {
+    expect rows_of("partials - --floor 6", fast_glide()).last()
+      == "1 of 1 partial, with 80.0% of the sound's energy"
+    expect rows_of("chords - --floor 6 --at 0.2s --ensemble piccolo,oboe", fast_glide()).first()
+      == "At 0.200 s, the chord captures 80.0% of the sound"
+  })
+}
+
+test "a partial that resumes is listed from its birth to its last peak" with scenarios {
+  with_tool(() => {
+    row = rows_of("partials - --gap 300ms --glide 100", two_notes())[1]
+    expect row.contains(" 0.000 0.700 0.0 ")
+  })
+}
+
+test "a level just under full scale is 0.0 dB, with no minus" with scenarios {
+  with_tool(() => {
+    tone = wav_of(samples_of(100ms, time => 0.999 * sine(1000.0, time)))
+    expect rows_of("follow - 1", tone)[1] == "0.000 1000.00 B5 +21 0.0"
+  })
+}
+
+test "twenty partials are listed by default" with scenarios {
+  with_tool(() => {
+    rows = rows_of("partials - --min-length 0s", wav_of(noise(100ms, 1).channels[0]))
+    expect rows.size == 22 and rows[21].starts_with("20 of ")
+  })
+}
+
 test "chords prints nothing if a moment or an instrument is wrong" with scenarios {
   with_tool(() => {
     expect run_command("chords tones.wav --at 0s --at 1s --ensemble flute")
@@ -129,6 +193,8 @@ test "every command heeds the gap, the glide, the floor and the minimum length" 
 test "instruments lists the standard ranges" with scenarios {
   with_tool(() => {
     expect run_command("instruments").stdout.lines().has("cello          C2:A5")
+    expect rows_of("instruments", "")
+      == instruments.Standard.all.map(standard => "{standard.name} {standard.range}")
   })
 }
 

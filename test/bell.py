@@ -40,6 +40,12 @@ quartet = "--ensemble flute,clarinet,violin,cello"
 assert notes(run(f"chords - --at 0s {quartet}", bell)) == ["C4", "C5", "D#4", "G5"]
 assert notes(run(f"chords - --at 4.5s {quartet}", bell)) == ["C3", "C4", "D#4", "rest"]
 
+# Output that can't be written is reported, and exits with 1.
+if os.path.exists("/dev/full"):
+    with open("/dev/full", "wb") as full:
+        lost = subprocess.run([os.environ["PROGRAM"], "instruments"], stdout=full, stderr=subprocess.PIPE)
+    assert lost.returncode == 1 and b"the output is incomplete" in lost.stderr, lost
+
 # After ten minutes of tolling, the last stroke gives the same chord as the first.
 save("tolling.wav", 1, wave.open(io.BytesIO(bell)).readframes(5 * 44100) * 120)
 first, last = (run(f"chords tolling.wav --at {time} {quartet}") for time in ["1s", "596s"])
