@@ -149,6 +149,8 @@ fn orchestrate(candidates: [Note], ensemble: [Instrument]) -> List<Note?> {
   var chosen = List<Note>(), tried = Set<Pitch>()
   for note in candidates {
     invariant has_distinct_pitches(chosen)
+
+    // This is why a pitch that hasn't been tried can't double one that's chosen.
     invariant every earlier in chosen { tried.has(earlier.pitch) }
 
     if chosen.size == ensemble.size { break }
@@ -166,11 +168,17 @@ fn orchestrate(candidates: [Note], ensemble: [Instrument]) -> List<Note?> {
 fn passes_over(sound: Analysis, parts: [Note?], ensemble: [Instrument], wanted: Note) -> Bool {
   require parts.size == ensemble.size
   claim result
-    or makes_room_for(sound, parts, ensemble, wanted.pitch, sound.peak_at(wanted.point).power)
+    != makes_room_for(sound, parts, ensemble, wanted.pitch, sound.peak_at(wanted.point).power)
 
   power = sound.peak_at(wanted.point).power
   var has_room = false
   for at, part in parts {
+    // The claim can be proved without this, but only by a long search.
+    invariant has_room == any seen in 0..at {
+      ensemble[seen].can_play(wanted.pitch)
+        and not (parts[seen] is some(note) and is_as_loud(sound, note, power))
+    }
+
     if part is some(note) and sound.peak_at(note.point).power >= power {
       if note.pitch == wanted.pitch { return false }
     } else if ensemble[at].can_play(wanted.pitch) {
