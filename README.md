@@ -69,31 +69,36 @@ partials or missed. `--window 200ms` is good down to 20 Hz.
 
 ## What's proved and what's tested
 
-Proved, for any peaks and any ensemble:
+Proved, for any recording, settings and ensemble, of every run that finishes:
+- A recording is never refused for its settings if the frames overlap and fit in it. The window and
+  the hop are those that were asked for, rounded down to whole samples.
 - A peak belongs to at most one partial, and linking loses none. A partial is dropped afterward only
   if it sounds for less than `--min-length`.
 - A partial has at most one peak per frame, and never resumes after a silence longer than `--gap`,
-  where each frame in which it has no peak counts as one hop of silence.
-- A recording is analyzed whenever the frames overlap and fit in it, with the window, the hop, the
-  floor and the glide that were asked for.
+  where each frame in which it has no peak counts as one hop of silence. A pause in the sound itself
+  can be up to a window and a hop longer than that, a limit that's only tested.
 - No partial has more energy than one that's ranked above it. Adding up its energy is only tested.
 - Every moment up to the recording's end has a chord, whose frame is within half a hop of that
   moment's sample. Each of its notes comes from a partial that has a peak in that frame. Cutting the
   frames out of the recording, and rounding a peak to a quarter tone, are only tested.
-- Each instrument has a rest or one note, which is within its range. Reading ranges is only tested.
+
+Checked on every call, since they rest on a library that assigns notes to instruments. It's proved
+that no chord which breaks one gets past the checks:
+- Each instrument has a rest or one note, which is within its range.
 - No partial and no pitch is given to two instruments.
 - No instrument rests, or plays a quieter partial, while a pitch that's sounding within its range
-  goes unplayed.
+  goes unplayed. So a chord is all rests only if nobody can reach any partial.
 
-Those last three rest on a library that assigns notes to instruments, so they're checked on every
-call. A note that would be out of range is left out. One that's given out twice or passed over would
-stop the program, and only tests show that this doesn't happen.
+A note that would be out of range is left out. One that's given out twice or passed over would stop
+the program, and only tests show that this doesn't happen.
 
 Only tested:
-- Reading WAV files, the Fourier transform (against its definition), and the frequencies and levels
-  of peaks (against synthetic sounds). With the default window, at the usual sample rates from 8,000
-  to 96,000 Hz, a lone steady tone is found within 0.03 Hz if it's at least 40 Hz from both 0 and half
+- Reading the command line, ranges and WAV files, and the standard instruments' ranges.
+- The Fourier transform (against its definition), the floor, and the frequencies and levels of peaks
+  (against synthetic sounds). With the default window, at eight usual sample rates from 8,000 to
+  96,000 Hz, a lone steady tone is found within 0.03 Hz if it's at least 40 Hz from both 0 and half
   the rate.
 - Which peak continues which partial, and the limit on glides (against a plain model).
-- That no playable chord captures more (against trying every chord), and that a share is never above 100%.
+- That no playable chord captures more, and that no voicing is nearer the middles of the ranges
+  (against trying them all), and that a share is never above 100%.
 - All that's printed.
