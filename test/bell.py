@@ -43,7 +43,8 @@ assert notes(run(f"chords - --at 4.5s {quartet}", bell)) == ["C3", "C4", "D#4", 
 # Output that can't be written is reported, and exits with 1.
 if os.path.exists("/dev/full"):
     with open("/dev/full", "wb") as full:
-        lost = subprocess.run([os.environ["PROGRAM"], "instruments"], stdout=full, stderr=subprocess.PIPE)
+        listing = [os.environ["PROGRAM"], "instruments"]
+        lost = subprocess.run(listing, stdout=full, stderr=subprocess.PIPE)
     assert lost.returncode == 1 and b"the output is incomplete" in lost.stderr, lost
 
 # After ten minutes of tolling, the last stroke gives the same chord as the first.
