@@ -219,3 +219,12 @@ test "settings out of range are refused" with scenarios {
       == refused("--floor: has to be above 0 and at most 80 (see --help)")
   })
 }
+
+// A frame holds less than half a cycle of the rumble, which looks like a tone near 60 Hz.
+test "a rumble that's too low to measure gives no note" with scenarios {
+  with_tool(() => {
+    rumbling = wav_of(samples_of(1s, time => 0.3 * sine(20.0, time) + 0.05 * sine(440.0, time)))
+    expect rows_of("chords - --at 0.5s --window 20ms --ensemble bassoon", rumbling)[2]
+      .starts_with("bassoon A4 0 440.0")
+  })
+}
