@@ -1,4 +1,4 @@
-import ./sounds { noise, rate, samples_of, sine, sound }
+import ./sounds { noise, rate, samples_of, sine, sound, steady_tone }
 
 // The bins are 7.8 Hz apart, and a sound of 200 ms has five frames.
 const framing = Framing { window: 800, hop: 400 }
@@ -16,6 +16,25 @@ test "a sine gives one peak, far finer than a bin, with all of its power" (tenth
   expect frame.peaks[0].hz.is_near(hz, 0.03)
   expect frame.peaks[0].power.is_near(0.125, 1e-5)
   expect frame.power.is_near(0.125, 1e-4)
+}
+
+type WindowMs = Int where 3 <= it <= 200
+type Hundredths = Int where 1 <= it <= 800
+
+// The tone is up to eight cycles a frame from 0 Hz or from half the rate. Near either, it runs into
+// its mirror image.
+test "a tone is found at its own pitch or not at all" (
+  window_ms: WindowMs,
+  distance: Hundredths,
+  phase: u8,
+) {
+  window = window_ms * rate / 1000
+  away = F64(distance) / 100.0 * F64(rate) / F64(window)
+  hz = each(away, F64(rate) / 2.0 - away)
+  recording = steady_tone(1ms * window_ms, rate, hz, F64(phase) / 256.0)
+  peaks = find_frames(recording, Framing { window, hop: window / 2 }, 60.0)[0].peaks
+  for peak in peaks { expect 1200.0 * (peak.hz / hz).log2().abs() < 25.0 }
+  if distance >= 300 { expect peaks.size == 1 }
 }
 
 test "tones 40 Hz apart are told apart" {
