@@ -64,8 +64,9 @@ A frame blurs time by up to half a window each way, and one that straddles a sud
 pitch too. So for the chord of a strike in the middle of a recording, ask for half a window after it.
 
 A frame has to hold four cycles of a tone, so the default window is good down to 40 Hz, just below a
-double bass's lowest E. Lower tones drift: 27.5 Hz is listed as 27.56, and 20 Hz may be split into two
-partials or missed. `--window 200ms` is good down to 20 Hz.
+double bass's lowest E. Lower tones drift, so that 27.5 Hz is listed as 27.56. Under 2.7 cycles, or
+27 Hz, they can't be measured and are left out, as are those within 27 Hz of half the sample rate.
+They still count as sound that isn't captured. `--window 200ms` is good down to 20 Hz.
 
 ## What's proved and what's tested
 
@@ -97,7 +98,7 @@ Only tested:
 - The Fourier transform (against its definition), the floor, and the frequencies and levels of peaks
   (against synthetic sounds). With the default window, at eight usual sample rates from 8,000 to
   96,000 Hz, a lone steady tone is found within 0.03 Hz if it's at least 40 Hz from both 0 and half
-  the rate.
+  the rate. Any nearer, and it's found within 25 cents or not at all.
 - Which peak continues which partial, and the limit on glides (against a plain model).
 - That no playable chord captures more, and that no voicing is nearer the middles of the ranges
   (against trying them all), and that a share is never above 100%.

@@ -2,7 +2,7 @@
 import math { tau }
 import parallel
 import ./fourier { Transform }
-import ./wav { Recording }
+import ./wav { Recording, SampleRate }
 
 // Power is the mean square of the samples, so a full-scale sine has 0.5.
 pub data Peak { hz: F64, power: F64 } where hz > 0.0
@@ -102,6 +102,15 @@ fn find_peaks(powers: [F64], hz_per_bin: F64, least_power: F64) -> List<Peak> {
   peaks
 }
 
+// A tone that's nearer to 0 Hz or to half the sample rate than this many cycles a frame runs into
+// its mirror image, and their joint peak would pass for another note.
+const least_cycles = 2.7
+
+fn Framing.can_measure(self, hz: F64, rate: SampleRate) -> Bool {
+  margin = least_cycles * F64(rate) / F64(@window)
+  margin <= hz <= F64(rate) / 2.0 - margin
+}
+
 fn highest_sample(recording: Recording) -> F64 {
   var highest: F32 = 0.0
   for channel in recording.channels {
@@ -124,6 +133,8 @@ pub fn find_frames(recording: Recording, framing: Framing, floor_db: Floor) -> L
   parallel.filled_by(framing.nearest_frame(recording.size()) + 1, frame => {
     start = framing.start_of(frame, recording.size())
     powers = power_spectrum(recording, start, weights, transform)
-    Frame { peaks: find_peaks(powers, hz_per_bin, least_power), power: math.sum(powers) }
+    var peaks = find_peaks(powers, hz_per_bin, least_power)
+    peaks.retain(peak => framing.can_measure(peak.hz, recording.rate))
+    Frame { peaks, power: math.sum(powers) }
   })
 }
