@@ -129,6 +129,11 @@ test "the floor decides which tones are partials, and is 60 dB by default" {
   expect mean_frequencies(analyze(recording, Settings { floor: 62.0 })) == [300.0, 700.0, 1500.0]
 }
 
+test "a constant offset doesn't hide a quiet recording's partials" {
+  recording = sound(200ms, time => 0.2 + 0.002 * sine(440.0, time) + 0.0001 * sine(1000.0, time))
+  expect mean_frequencies(analyze(recording, Settings {})) == [440.0, 1000.0]
+}
+
 test "partials that sound for less than the minimum length are dropped" {
   recording = sound(200ms, time => sine(440.0, time))  // It has 21 frames.
   expect analyze(recording, Settings { min_length: 210ms }).partials.size == 1
