@@ -113,6 +113,32 @@ test "silence has no peaks and no power, even with a constant offset" {
   for frame in frames { expect frame.peaks.is_empty() and frame.power < 1e-28 }
 }
 
+// Returns a channel of noise for each offset, in steps that an F32 holds exactly.
+fn shifted_noise(seed: Int, offsets: [i8]) -> Recording {
+  channels = List.filled_by(offsets.size, at => {
+    noise(40ms, seed ^ at).channels[0].map(sample => {
+      (256.0 * sample).round() / 32_768.0 + F32(offsets[at]) / 128.0
+    })
+  })
+
+  Recording { rate, channels }
+}
+
+// The floor is among the peaks of the noise, so any move of it gains or loses some.
+test "constant offsets change no frame" (seed: Int, left: i8, right: i8) {
+  short = Framing { window: 160, hop: 80 }
+  centered = find_frames(shifted_noise(seed, [0, 0]), short, 15.0)
+  expect centered.any(frame => not frame.peaks.is_empty())
+  for at, frame in find_frames(shifted_noise(seed, [left, right]), short, 15.0) {
+    expect frame.power.is_near(centered[at].power, 1e-15)
+    expect frame.peaks.size == centered[at].peaks.size
+    for k, peak in frame.peaks {
+      expect peak.hz.is_near(centered[at].peaks[k].hz, 1e-6)
+      expect peak.power.is_near(centered[at].peaks[k].power, 1e-15)
+    }
+  }
+}
+
 test "a tone's unfinished last cycle isn't taken for a rumble" {
   hz = each(60.1, 63.0, 102.5)
   expect middle_frame(sound(200ms, time => sine(hz, time)), floor_db: 80.0).peaks.size == 1
