@@ -26,7 +26,7 @@
 - Samples may be integers of 8, 16, 24 or 32 bits, or floats of 32 or 64, in any number of channels.
   A file that's cut short is refused. `-` reads standard input.
 - The channels' powers are averaged, so tones in opposite phase don't cancel. A constant offset
-  doesn't count as sound.
+  doesn't count as sound, so the floor's "highest sample" is measured from its channel's mean.
 - A recording that's shorter than one window is refused, and so is a moment past its end.
 - Frames within half a window of an end repeat the nearest whole frame. So the very first and last
   milliseconds count for little in the energies.

@@ -44,8 +44,11 @@ fn window_weights(size: Size) -> List<F64> {
 fn apply_window(samples: [F32], weights: [F64], edit windowed: [F64]) {
   require weights.size == samples.size, windowed.size == samples.size
 
-  total = math.sum_of_pairs(samples, weights, (sample, weight) => F64(sample) * weight)
-  offset = total / math.sum(weights)
+  // Counting from the first sample makes this exact for silence, which has no floor to hide an
+  // error in rounding.
+  first = F64(samples[0])
+  total = math.sum_of_pairs(samples, weights, (sample, weight) => (F64(sample) - first) * weight)
+  offset = first + total / math.sum(weights)
   for at, sample in samples { windowed[at] = (F64(sample) - offset) * weights[at] }
 }
 
@@ -111,10 +114,12 @@ fn Framing.can_measure(self, hz: F64, rate: SampleRate) -> Bool {
   margin <= hz <= F64(rate) / 2.0 - margin
 }
 
+// Each sample is measured from its channel's mean, since a constant offset isn't sound.
 fn highest_sample(recording: Recording) -> F64 {
-  var highest: F32 = 0.0
+  var highest = 0.0
   for channel in recording.channels {
-    for sample in channel { highest = max(highest, sample.abs()) }
+    offset = math.sum_of(channel, sample => F64(sample)) / F64(channel.size)
+    for sample in channel { highest = max(highest, (F64(sample) - offset).abs()) }
   }
 
   highest

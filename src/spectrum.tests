@@ -56,10 +56,12 @@ test "the floor is measured from the recording's own level" {
   expect middle_frame(recording, floor_db: 39.0).peaks.size == 1
 }
 
-test "the recording's level is its highest sample, in any channel and of either sign" {
-  var channels = List.filled(3, samples_of(10ms, _ => 0.25))
-  channels[each(0..3)][each(0, 40, 79)] = each(0.5, -0.5)
-  expect highest_sample(Recording { rate, channels }) == 0.5
+test "the recording's level is its farthest sample from the mean, in any channel and either way" {
+  var channels = List.filled(3, samples_of(8ms, _ => 0.25))
+  channels[each(0..3)][each(0, 40, 63)] += each(0.5, -0.5)
+
+  // The spike draws the mean of the 64 samples toward itself.
+  expect highest_sample(Recording { rate, channels }) == 0.5 - 0.5 / 64.0
 }
 
 // Averaging over two channels takes 3 dB from each tone, so the quiet one is 43 dB down.
@@ -107,10 +109,10 @@ test "a frame's power is the weighted mean square of the samples around its time
 }
 
 test "silence has no peaks and no power, even with a constant offset" {
-  offset = each(0.0, 0.3)
+  offset = each(0.0, 0.3, -1.0 / 128.0, 0.7)
   frames = find_frames(sound(200ms, _ => offset), framing, 80.0)
   expect frames.size == 5
-  for frame in frames { expect frame.peaks.is_empty() and frame.power < 1e-28 }
+  for frame in frames { expect frame.peaks.is_empty() and frame.power == 0.0 }
 }
 
 // Returns a channel of noise for each offset, in steps that an F32 holds exactly.
