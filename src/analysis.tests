@@ -14,6 +14,15 @@ test "a long quiet tone outranks a loud one that dies quickly" {
   expect mean_frequencies(analyze(recording, Settings {})) == [700.0, 300.0, 1500.0]
 }
 
+// By integration, the knock has 79% of the energy.
+test "a knock at the very start outranks a ring that has less energy" {
+  recording = sound(2s, time => {
+    0.8 * (-time / 0.03).exp() * sine(1200.0, time) + 0.1 * (-time / 0.5).exp() * sine(400.0, time)
+  })
+
+  expect mean_frequencies(analyze(recording, Settings {})) == [1200.0, 400.0]
+}
+
 test "partials of equal energy are ranked by birth" {
   frames: List<Frame> =
     [1.0, 2.0, 1.0, 2.0].map(power => { Frame { peaks: [Peak { hz: 440.0, power }], power } })
