@@ -23,6 +23,29 @@ test "a knock at the very start outranks a ring that has less energy" {
   expect mean_frequencies(analyze(recording, Settings {})) == [1200.0, 400.0]
 }
 
+type LeadMs = Int where 0 <= it <= 120
+type DecayMs = Int where 20 <= it <= 400
+
+// Played backward, the tone swells toward the recording's end. Its sudden edges are clicks, which
+// count toward the total, but only in part toward the partial.
+test "energy is that of the samples, wherever they lie" (lead: LeadMs, decay: DecayMs) {
+  recording = sound(each(150ms, 307ms), time => {
+    age = time - F64(lead) / 1000.0
+    if age < 0.0 { 0.0 } else { (-1000.0 * age / F64(decay)).exp() * sine(1000.0, age) }
+  })
+
+  var samples = copy recording.channels[0]
+  if each(false, true) { samples.reverse() }
+  analysis = analyze(
+    Recording { ..recording, channels: [samples] },
+    Settings { hop: each(4ms, 10ms), min_length: 0s },
+  )
+
+  in_samples = math.sum_of(samples, sample => F64(sample).powi(2)) / F64(analysis.framing.hop)
+  expect (analysis.total_energy / in_samples).is_near(1.0, 0.001)
+  expect 0.85 < analysis.energy_of(analysis.partials[0]) / in_samples < 1.001
+}
+
 test "partials of equal energy are ranked by birth" {
   frames: List<Frame> =
     [1.0, 2.0, 1.0, 2.0].map(power => { Frame { peaks: [Peak { hz: 440.0, power }], power } })
