@@ -28,8 +28,9 @@
 - The channels' powers are averaged, so tones in opposite phase don't cancel. A constant offset
   doesn't count as sound, so the floor's "highest sample" is measured from its channel's mean.
 - A recording that's shorter than one window is refused, and so is a moment past its end.
-- Frames within half a window of an end repeat the nearest whole frame. So the very first and last
-  milliseconds count for little in the energies.
+- Frames within half a window of an end repeat the nearest whole frame's pitches and levels. Energy
+  counts the first and last samples like any others. Where an end cuts off a tone, the click is part
+  of the sound but mostly in no partial, so a steady second of one tone is listed with 99.8%.
 - Times are rounded down to whole samples, and the gap down to whole hops.
 - A chord is headed by the time of its frame, which may be half a hop from the moment asked for.
   Chords come in the order that they were asked for.

@@ -13,12 +13,12 @@ List the strongest partials:
 
     $ tmp/overtones partials tmp/bell.wav --top 5
     rank      Hz  note  cents  from s   to s  peak dB  energy
-       1  313.20  D#4     +12   0.000  5.000    -16.5   31.2%
-       2  524.00  C5       +2   0.000  3.960    -14.5   26.2%
+       1  313.20  D#4     +12   0.000  5.000    -16.5   31.0%
+       2  524.00  C5       +2   0.000  3.960    -14.5   26.0%
        3  131.50  C3       +9   0.000  5.000    -22.8   18.1%
-       4  259.00  C4      -17   0.000  5.000    -20.2   16.8%
+       4  259.00  C4      -17   0.000  5.000    -20.2   16.7%
        5  782.30  G5       -4   0.000  2.010    -20.3    4.4%
-    5 of 10 partials, with 96.7% of the sound's energy
+    5 of 10 partials, with 96.2% of the sound's energy
 
 Score two moments for a quartet. Each chord is the one that captures the most of the sound:
 
@@ -78,7 +78,8 @@ Proved, for any recording, settings and ensemble, of every run that finishes:
 - A partial has at most one peak per frame, and never resumes after a silence longer than `--gap`,
   where each frame in which it has no peak counts as one hop of silence. A pause in the sound itself
   can be up to a window and a hop longer than that, a limit that's only tested.
-- No partial has more energy than one that's ranked above it. Adding up its energy is only tested.
+- No partial has more energy than one that's ranked above it. Measuring its energy is only tested,
+  against the samples.
 - Every moment up to the recording's end has a chord, whose frame is within half a hop of that
   moment's sample. Each of its notes comes from a partial that has a peak in that frame. Cutting the
   frames out of the recording, and rounding a peak to a quarter tone, are only tested.

@@ -79,9 +79,8 @@ fn choose_framing(recording: Recording, settings: Settings) -> Framing {
   Framing { window: Int(window), hop: Int(hop) }
 }
 
-// Frames are evenly spaced, so the sum of a partial's powers is in proportion to its energy.
 fn energy(frames: [Frame], partial: Partial) -> F64 {
-  math.sum_of(partial.points, point => tracking.peak_at(frames, point).power)
+  math.sum_of(partial.points, point => tracking.peak_at(frames, point).energy)
 }
 
 // `min_length` is in samples, and each peak stands for one hop of sound.
@@ -167,7 +166,7 @@ pub fn analyze(recording: Recording, settings: Settings) -> Analysis {
     sample_count: recording.size(),
     framing,
     max_gap,
-    total_energy: math.sum_of(frames, frame => frame.power),
+    total_energy: math.sum_of(frames, frame => frame.energy),
     frames,
     partials,
   }
@@ -204,5 +203,5 @@ pub fn Analysis.energy_of(self, partial: Partial) -> F64 { energy(@frames, parti
 // Returns the partial's mean frequency, in which its loud peaks count for the most.
 pub fn Analysis.mean_hz(self, partial: Partial) -> F64 {
   weighted = math.sum_of(partial.points, point => @peak_at(point).hz * @peak_at(point).power)
-  weighted / @energy_of(partial)
+  weighted / math.sum_of(partial.points, point => @peak_at(point).power)
 }

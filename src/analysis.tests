@@ -47,8 +47,9 @@ test "energy is that of the samples, wherever they lie" (lead: LeadMs, decay: De
 }
 
 test "partials of equal energy are ranked by birth" {
-  frames: List<Frame> =
-    [1.0, 2.0, 1.0, 2.0].map(power => { Frame { peaks: [Peak { hz: 440.0, power }], power } })
+  frames: List<Frame> = [1.0, 2.0, 1.0, 2.0].map(energy => {
+    Frame { peaks: [Peak { hz: 440.0, power: 1.0, energy }], power: 1.0, energy }
+  })
 
   var partials = List.filled_by(4, frame => Partial { points: [Point { frame, peak: 0 }] })
   rank(edit partials, frames)
@@ -99,7 +100,12 @@ test "a glide of an octave is one partial, which is at the right pitch all along
     expect analysis.peak_at(point).hz.is_near(400.0 + 400.0 * analysis.seconds_at(point.frame), 0.1)
   }
 
-  expect analysis.energy_of(analysis.partials[0]) > 0.999 * analysis.total_energy
+  for point in analysis.partials[0].points {
+    expect analysis.peak_at(point).power > 0.999 * analysis.frames[point.frame].power
+  }
+
+  // The rest is in the clicks at the recording's ends.
+  expect analysis.energy_of(analysis.partials[0]) > 0.998 * analysis.total_energy
 }
 
 test "a tone that pauses is one partial or two, as the allowed gap says" {
@@ -187,7 +193,7 @@ test "the partials of noise are in order of energy, and hold no more than there 
   var previous = F64.infinity(), total = 0.0
   for partial in analysis.partials {
     var sum = 0.0
-    for point in partial.points { sum += analysis.frames[point.frame].peaks[point.peak].power }
+    for point in partial.points { sum += analysis.frames[point.frame].peaks[point.peak].energy }
     expect 0.0 < sum <= previous * (1.0 + 1e-12)
     previous = sum
     total += sum

@@ -32,18 +32,19 @@ fn refused(message: Str) -> CommandResult {
   CommandResult { exit_code: 2, stderr: "overtones: {message}\n" }
 }
 
-// By integration, the three tones have 60.0%, 35.5% and 4.4% of the energy.
+// By integration, the three tones have 60.0%, 35.5% and 4.4% of the energy. A little of it is in
+// the clicks where the recording cuts them off.
 test "partials lists the strongest first" with scenarios {
   with_tool(() => {
     expect run_command("partials tones.wav") == printed("""
       rank       Hz  note  cents  from s   to s  peak dB  energy
-         1   550.01  C#5     -14   0.000  0.600     -7.3   59.4%
-         2   110.01  A2        0   0.000  0.600    -14.0   36.1%
-         3  1208.99  D+6       0   0.270  0.600    -20.0    4.5%
-      3 of 3 partials, with 100.0% of the sound's energy
+         1   550.01  C#5     -14   0.000  0.600     -7.3   59.6%
+         2   110.01  A2        0   0.000  0.600    -14.0   35.4%
+         3  1208.99  D+6       0   0.270  0.600    -20.0    4.4%
+      3 of 3 partials, with 99.5% of the sound's energy
       """)
     expect run_command("partials - --top 1", input: three_tones()).stdout.lines()[2..]
-      == ["1 of 3 partials, with 59.4% of the sound's energy"]
+      == ["1 of 3 partials, with 59.6% of the sound's energy"]
     expect run_command("partials silence.wav") == printed("No partials were found.")
   })
 }
@@ -118,11 +119,11 @@ test "a gliding partial has the note of each moment, at any sample rate" with sc
   })
 }
 
-// The quiet tone has a fifth of the power.
+// The quiet tone has a fifth of the power. The clicks at the recording's ends are in no partial.
 test "what's under the floor still counts as part of the sound" with scenarios {
   with_tool(() => {
     expect rows_of("partials - --floor 6", fast_glide()).last()
-      == "1 of 1 partial, with 80.0% of the sound's energy"
+      == "1 of 1 partial, with 79.7% of the sound's energy"
     expect rows_of("chords - --floor 6 --at 0.2s --ensemble piccolo,oboe", fast_glide()).first()
       == "At 0.200 s, the chord captures 80.0% of the sound"
   })

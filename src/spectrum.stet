@@ -4,11 +4,13 @@ import parallel
 import ./fourier { Transform }
 import ./wav { Recording, SampleRate }
 
-// Power is the mean square of the samples, so a full-scale sine has 0.5.
-pub data Peak { hz: F64, power: F64 } where hz > 0.0
+// Power is the mean square of the samples, so a full-scale sine has 0.5. Energy is in hops of that
+// power, and is the same number except in a frame that's moved inward from an end.
+pub data Peak { hz: F64, power: F64, energy: F64 } where hz > 0.0
 
-// The peaks go from low to high. `power` is that of the whole frame, including what's in no peak.
-pub data Frame { peaks: List<Peak>, power: F64 }
+// The peaks go from low to high. `power` and `energy` are those of the whole frame, including
+// what's in no peak.
+pub data Frame { peaks: List<Peak>, power: F64, energy: F64 }
 
 // How far below the recording's level to look for peaks, in decibels. Much deeper, and a pure tone
 // would sprout false ones, where the window's side lobes add to those of the tone's mirror image.
@@ -19,15 +21,19 @@ pub data Framing { window: Size, hop: Size } where 1 <= hop < window
 
 pub fn Framing.nearest_frame(self, sample: Size) -> Int { (sample + @hop / 2) / @hop }
 
+fn Framing.frame_count(self, sample_count: Size) -> Int { @nearest_frame(sample_count) + 1 }
+
 // Says that this many frames are enough to include the one that's nearest to the sample.
 pub spec fn Framing.reaches(self, frame_count: Int, sample: Int) -> Bool {
   sample + @hop / 2 < frame_count * @hop
 }
 
+fn Framing.unmoved_start_of(self, frame: Int) -> Int { frame * @hop - @window / 2 }
+
 // A frame that would hang over an end of the recording is moved inward. Padding it with silence
 // would smear its peaks, and give wrong notes just where a trimmed recording has its attack.
 fn Framing.start_of(self, frame: Int, sample_count: Size) -> Int {
-  (frame * @hop - @window / 2).clamp(0, sample_count - @window)
+  @unmoved_start_of(frame).clamp(0, sample_count - @window)
 }
 
 // The four-term Blackman-Harris window. Its side lobes are 92 dB down, so the leakage from a loud
@@ -75,6 +81,34 @@ fn power_spectrum(
   powers
 }
 
+// Returns the energy in each bin of a frame that's moved to `start`, at an end of the recording.
+// Its own window all but misses the outermost samples, which hold most of a trimmed strike. So this
+// weighs them as unmoved frames would if those went on past the end, and shares the result evenly
+// among the frames that repeat at `start`.
+fn end_energies(
+  recording: Recording,
+  framing: Framing,
+  start: Int,
+  weights: [F64],
+  transform: Transform,
+) -> List<F64> {
+  frame_count = framing.frame_count(recording.size())
+  beyond = framing.window / framing.hop
+  var squares = List.filled(framing.window, 0.0), repeats = 0
+  for frame in -beyond..frame_count + beyond {
+    if framing.start_of(frame, recording.size()) != start { continue }
+    if 0 <= frame < frame_count { repeats += 1 }
+    moved_by = start - framing.unmoved_start_of(frame)
+    for at in max(-moved_by, 0)..min(framing.window - moved_by, framing.window) {
+      squares[at] += weights[at + moved_by].powi(2)
+    }
+  }
+
+  hops_each = math.sum(squares) / math.dot(weights, weights) / F64(repeats)
+  powers = power_spectrum(recording, start, squares.map(square => square.sqrt()), transform)
+  powers.map(power => power * hops_each)
+}
+
 // Returns how far the true peak lies above the highest bin, from -0.5 to 0.5 bins, by fitting a
 // parabola to the logarithms of that bin's power and its neighbors'.
 fn offset_between_bins(below: F64, top: F64, above: F64) -> F64 {
@@ -85,7 +119,7 @@ fn offset_between_bins(below: F64, top: F64, above: F64) -> F64 {
 
 // Splits the spectrum at its valleys into hills. A peak's power is that of its whole hill, which is
 // right even for a tone that's smeared by a glide, and never counts a bin toward two peaks.
-fn find_peaks(powers: [F64], hz_per_bin: F64, least_power: F64) -> List<Peak> {
+fn find_peaks(powers: [F64], energies: [F64], hz_per_bin: F64, least_power: F64) -> List<Peak> {
   var peaks = List<Peak>(), start = 0
   while start < powers.size {
     var top = start
@@ -96,7 +130,7 @@ fn find_peaks(powers: [F64], hz_per_bin: F64, least_power: F64) -> List<Peak> {
     power = math.sum(powers[start..end])
     if 0 < top < powers.size - 1 and power >= least_power {
       bin = F64(top) + offset_between_bins(powers[top - 1], powers[top], powers[top + 1])
-      peaks.push(Peak { hz: bin * hz_per_bin, power })
+      peaks.push(Peak { hz: bin * hz_per_bin, power, energy: math.sum(energies[start..end]) })
     }
 
     start = end
@@ -135,11 +169,22 @@ pub fn find_frames(recording: Recording, framing: Framing, floor_db: Floor) -> L
   weights = window_weights(framing.window)
   transform = Transform(1 << (framing.window - 1).bit_width())
   hz_per_bin = F64(recording.rate) / F64(transform.size)
-  parallel.filled_by(framing.nearest_frame(recording.size()) + 1, frame => {
+  last_start = recording.size() - framing.window
+  head = end_energies(recording, framing, 0, weights, transform)
+  tail = end_energies(recording, framing, last_start, weights, transform)
+  parallel.filled_by(framing.frame_count(recording.size()), frame => {
     start = framing.start_of(frame, recording.size())
     powers = power_spectrum(recording, start, weights, transform)
-    var peaks = find_peaks(powers, hz_per_bin, least_power)
+    energies = if start == 0 {
+      head[..]
+    } else if start == last_start {
+      tail[..]
+    } else {
+      powers[..]
+    }
+
+    var peaks = find_peaks(powers, energies, hz_per_bin, least_power)
     peaks.retain(peak => framing.can_measure(peak.hz, recording.rate))
-    Frame { peaks, power: math.sum(powers) }
+    Frame { peaks, power: math.sum(powers), energy: math.sum(energies) }
   })
 }

@@ -152,17 +152,23 @@ test "a frame is centered on its time" {
 }
 
 test "a peak with an empty bin beside it stays on its own bin" {
-  expect find_peaks([0.0, 4.0, 1.0, 0.0], 10.0, 0.0) == [Peak { hz: 10.0, power: 5.0 }]
+  expect find_peaks([0.0, 4.0, 1.0, 0.0], [1.0; 4], 10.0, 0.0)
+    == [Peak { hz: 10.0, power: 5.0, energy: 4.0 }]
 }
 
 test "a flat top is one peak, half way along" {
-  expect find_peaks([1.0, 4.0, 4.0, 1.0], 10.0, 0.0) == [Peak { hz: 15.0, power: 10.0 }]
+  expect find_peaks([1.0, 4.0, 4.0, 1.0], [1.0; 4], 10.0, 0.0)
+    == [Peak { hz: 15.0, power: 10.0, energy: 4.0 }]
 }
 
-test "peaks are in order, and never hold more power than their frame" (seed: Int, extra: u8) {
+test "peaks are in order, and never hold more power or energy than their frame" (
+  seed: Int,
+  extra: u8,
+) {
   window = 2 + Int(extra)
   for frame in find_frames(noise(40ms, seed), Framing { window, hop: window - 1 }, 80.0) {
     expect frame.peaks.map(peak => peak.hz).is_sorted()
     expect math.sum_of(frame.peaks, peak => peak.power) <= frame.power * (1.0 + 1e-12)
+    expect math.sum_of(frame.peaks, peak => peak.energy) <= frame.energy * (1.0 + 1e-12)
   }
 }

@@ -1,5 +1,9 @@
 fn frames_of(frequencies: [List<F64>]) -> List<Frame> {
-  frequencies.map(row => Frame { peaks: row.map(hz => Peak { hz, power: 1.0 }), power: 10.0 })
+  frequencies.map(row => Frame {
+    peaks: row.map(hz => Peak { hz, power: 1.0, energy: 1.0 }),
+    power: 10.0,
+    energy: 10.0,
+  })
 }
 
 // Describes each partial by its peaks, as frame:hz.
