@@ -2,12 +2,21 @@
 
 ## Open questions about the spec
 - **How do the samples arrive?** The spec doesn't say. The command reads an uncompressed WAV file.
+  A header may give the data's size as 0xFFFFFFFF, for unknown. One with another stand-in, as some
+  programs write to a pipe, is refused as cut short. Reading on would also let damaged files through.
 - **Is a partial "sounding" during a gap that it later resumes from?** Here it isn't. It needs a peak
   in the frame nearest the chosen moment.
 - **Is the gap measured in the sound or in the frames?** Here it's in the frames: each one in which a
   partial has no peak is one hop of silence. Frames reach into a pause from both sides, so a real
   pause can be bridged if it's shorter than the gap, a window and a hop together. With the defaults,
-  one of 140 ms may be, though the gap is 50 ms.
+  one of 140 ms may be, though the gap is 50 ms. `--min-length` is counted in the same way, so a loud
+  blip of 30 ms passes for 100 ms. Measuring in the sound would need an envelope for each partial.
+- **Is a tone silent when only hiss is left at its pitch?** Here it isn't, if the hiss has peaks above
+  the floor. They can carry a partial through a pause of any length. The alternative is to end a
+  partial when it falls to the level of the noise around it, which would also cut a bell's fade short.
+- **What's the chord within half a window of an end?** Here it's that of the nearest whole frame, under
+  the time that was asked for. So the chord at 0s can have a note that only begins at 80 ms. The
+  alternative is a frame that hangs over the end, which blurs the pitches of a trimmed strike.
 - **What does a chord "capture"?** Here it's the share of that frame's power that lies in the partials
   its notes come from. Rounding a note to a quarter tone doesn't lower the share.
 - **May a note be moved by an octave to fit an instrument?** Here it may not, since the result would
@@ -43,4 +52,5 @@
   counted. Spare instruments rest.
 - Notes go to the instruments that have them nearest the middle of their ranges. Instruments with the
   same range get theirs in no particular order.
+- `--at` may be repeated. Any other option that's given twice, even `--ensemble`, takes its last value.
 - Bad input or options exit with 2, and print no results. Output that can't be written exits with 1.

@@ -62,6 +62,12 @@ and a full-scale sine is 0 dB.
 
 A frame blurs time by up to half a window each way, and one that straddles a sudden attack blurs
 pitch too. So for the chord of a strike in the middle of a recording, ask for half a window after it.
+The click of a sudden start or stop can also add to the `peak dB` and the energy of a faint partial
+that's near a loud one. A moment within half a window of an end gets the first or last whole frame,
+so the chord at 0s is really that of half a window in.
+
+Hiss that reaches above the floor makes partials of its own, and can prolong a real one or carry it
+across a pause. For a noisy recording, try `--floor 40`.
 
 A frame has to hold four cycles of a tone, so the default window is good down to 40 Hz, just below a
 double bass's lowest E. Lower tones drift, so that 27.5 Hz is listed as 27.56. Under 2.7 cycles, or
@@ -77,12 +83,14 @@ Proved, for any recording, settings and ensemble, of every run that finishes:
   if it sounds for less than `--min-length`.
 - A partial has at most one peak per frame, and never resumes after a silence longer than `--gap`,
   where each frame in which it has no peak counts as one hop of silence. A pause in the sound itself
-  can be up to a window and a hop longer than that, a limit that's only tested.
+  can be up to a window and a hop longer than that if nothing else sounds in it, a limit that's only
+  tested.
 - No partial has more energy than one that's ranked above it. Measuring its energy is only tested,
   against the samples.
-- Every moment up to the recording's end has a chord, whose frame is within half a hop of that
-  moment's sample. Each of its notes comes from a partial that has a peak in that frame. Cutting the
-  frames out of the recording, and rounding a peak to a quarter tone, are only tested.
+- Every moment up to the recording's end has a chord, whose frame's time is within half a hop of that
+  moment's sample. Each of its notes comes from a partial that has a peak in that frame. Which samples
+  a frame holds is only tested, and near an end they aren't centered on its time. Rounding a peak to a
+  quarter tone is only tested too.
 
 Checked on every call, since they rest on a library that assigns notes to instruments. It's proved
 that no chord which breaks one gets past the checks:

@@ -182,7 +182,7 @@ pub spec fn Analysis.has_ended_by(self, moment: Length) -> Bool {
   whole_samples(moment, @rate) > @sample_count
 }
 
-// Says that there's such a frame, and that it's centered within half a hop of the moment's sample.
+// Says that there's such a frame, and that its time is within half a hop of the moment's sample.
 pub spec fn Analysis.is_nearest_frame(self, frame: Int, moment: Length) -> Bool {
   distance = (frame * @framing.hop - whole_samples(moment, @rate)).abs()
   0 <= frame < @frames.size and 2 * distance <= @framing.hop

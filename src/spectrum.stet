@@ -16,7 +16,8 @@ pub data Frame { peaks: List<Peak>, power: F64, energy: F64 }
 // would sprout false ones, where the window's side lobes add to those of the tone's mirror image.
 pub type Floor = F64 where 0.0 < it <= 80.0, "has to be above 0 and at most 80"
 
-// Frame n is `window` samples long, and is centered on sample n * hop.
+// Frame n is `window` samples long. Its time is sample n * hop, which is its center except near an
+// end of the recording.
 pub data Framing { window: Size, hop: Size } where 1 <= hop < window
 
 pub fn Framing.nearest_frame(self, sample: Size) -> Int { (sample + @hop / 2) / @hop }

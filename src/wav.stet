@@ -39,7 +39,7 @@ table encoding_of(format_tag: u16, bits: u16) -> Encoding? {
 }
 
 const extensible_tag = 0xFFFE     // The real tag is then further on in the header.
-const unknown_size = 0xFFFF_FFFF  // A program that writes to a pipe gives this as the data's size.
+const unknown_size = 0xFFFF_FFFF  // Some programs give this as the data's size in a pipe.
 
 type Format { encoding: Encoding, channel_count: Int, rate: SampleRate } where channel_count >= 1
 
