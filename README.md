@@ -107,7 +107,8 @@ Only tested:
 - The Fourier transform (against its definition), the floor, and the frequencies and levels of peaks
   (against synthetic sounds). With the default window, at eight usual sample rates from 8,000 to
   96,000 Hz, a lone steady tone is found within 0.03 Hz if it's at least 40 Hz from both 0 and half
-  the rate. Any nearer, and it's found within 25 cents or not at all.
+  the rate. A nearer one is found within 25 cents or not at all, which is tested at 8,000 Hz with
+  windows from 3 to 200 ms.
 - Which peak continues which partial, and the limit on glides (against a plain model).
 - That no playable chord captures more, and that no voicing is nearer the middles of the ranges
   (against trying them all), and that a share is never above 100%.
