@@ -1,37 +1,37 @@
 # Notes
 
 ## Open questions about the spec
-- **How do the samples arrive?** The spec doesn't say. The command reads an uncompressed WAV file.
-  A header may give the data's size as 0xFFFFFFFF, for unknown. One with another stand-in, as some
-  programs write to a pipe, is refused as cut short. Reading on would also let damaged files through.
-- **Is a partial "sounding" during a gap that it later resumes from?** Here it isn't. It needs a peak
-  in the frame nearest the chosen moment.
-- **Is the gap measured in the sound or in the frames?** Here it's in the frames: each one in which a
-  partial has no peak is one hop of silence. Frames reach into a pause from both sides, so a real
-  pause can be bridged if it's shorter than the gap, a window and a hop together. With the defaults,
-  one of 140 ms may be, though the gap is 50 ms. `--min-length` is counted in the same way, so a loud
-  blip of 30 ms passes for 100 ms. Measuring in the sound would need an envelope for each partial.
-- **Is a tone silent when only hiss is left at its pitch?** Here it isn't, if the hiss has peaks above
-  the floor. They can carry a partial through a pause of any length. The alternative is to end a
-  partial when it falls to the level of the noise around it, which would also cut a bell's fade short.
-- **What's the chord within half a window of an end?** Here it's that of the nearest whole frame, under
-  the time that was asked for. So the chord at 0s can have a note that only begins at 80 ms. The
-  alternative is a frame that hangs over the end, which blurs the pitches of a trimmed strike.
-- **What does a chord "capture"?** Here it's the share of that frame's power that lies in the partials
-  its notes come from. Rounding a note to a quarter tone doesn't lower the share.
-- **May a note be moved by an octave to fit an instrument?** Here it may not, since the result would
-  be a tone that isn't in the sound. A partial that nobody can reach is left out.
+- **In a passage, may the quieter of two partials that want one pitch be played if the louder can't
+  be?** Here it may not, since in a chord only the louder is played. This can happen when the louder
+  is bound to a player who's busy or can't reach the pitch. The pitch then goes unplayed for that
+  step, after which the louder is free. The alternative is to give the quieter to another player.
 
 ## Rules that must always hold
 1. A peak belongs to at most one partial.
 2. A partial has at most one peak per frame.
 3. A partial that's silent beyond the allowed gap never resumes.
-4. Each note of a chord is the nearest quarter tone to a partial that's sounding at that moment.
-5. No instrument is given more than one note, or a note outside its range. No partial is given to two.
+4. Each note of a chord is the nearest quarter tone to a partial that's sounding at that moment. Each
+   note of a passage is within 50 cents of a partial that's sounding in its step's frame.
+5. In a chord or a step, no instrument is given more than one note, or a note outside its range. No
+   partial and no pitch is given to two.
 6. Partials are ranked by energy, the strongest first.
-7. A chord never claims more of the sound than there is.
+7. A chord or a step never claims more of the sound than there is.
+8. A partial never passes from one player to another between one step and the next.
+9. A passage's score and its table have the same notes, holds, rests and dynamics.
 
 ## Other rules
+- The samples arrive as an uncompressed WAV file. Its header may give the data's size as 0xFFFFFFFF,
+  for unknown. One with another stand-in, as some programs write to a pipe, is refused as cut short.
+- A partial is sounding only if it has a peak in the frame, so not during a gap that it resumes from.
+- The gap and `--min-length` are counted in frames, each of which is one hop of silence or of sound.
+  Frames reach into a pause from both sides, so with the defaults a pause of 140 ms may be bridged,
+  and a loud blip of 30 ms passes for 100 ms.
+- A tone isn't silent while hiss at its pitch has peaks above the floor, however long that lasts.
+- Within half a window of an end, a chord is that of the nearest whole frame, under the time that was
+  asked for. So the chord at 0s can have a note that only begins at 80 ms.
+- What a chord captures is the share of its frame's power that lies in the partials its notes come
+  from. Rounding a note to a quarter tone doesn't lower the share.
+- A note is never moved by an octave to fit an instrument. A partial that nobody can reach is left out.
 - Samples may be integers of 8, 16, 24 or 32 bits, or floats of 32 or 64, in any number of channels.
   A file that's cut short is refused. `-` reads standard input.
 - The channels' powers are averaged, so tones in opposite phase don't cancel. A constant offset
@@ -54,3 +54,29 @@
   same range get theirs in no particular order.
 - `--at` may be repeated. Any other option that's given twice, even `--ensemble`, takes its last value.
 - Bad input or options exit with 2, and print no results. Output that can't be written exits with 1.
+
+### Passages
+- A passage is the whole steps from `--from` that end by `--to`. Each is heard in the frame that
+  `chords` uses for its middle.
+- A `--to` past the end, a `--step` under two hops and a negative `--hold` are refused by name. A
+  passage with no whole step is refused too. `--to` is past the end just when `--at` would be.
+- The edges of steps aren't rounded to samples, so they don't drift from the tempo.
+- A step is chosen and voiced as a chord is, except for a partial that was played in the step before.
+  Only the same player may play it. It counts as `--hold` dB louder, in the choice of the chord and in
+  a contest for one pitch, but not in a dynamic or a share. While it's within 50 cents of its written
+  pitch it wants only that pitch, and is held if it's played. Otherwise it wants its nearest.
+- Every other note is new, even if it repeats a pitch. A partial that's unplayed for one step is free.
+- A note's level is the mean power of its partial's peaks in the frames whose times lie in the step,
+  its end excluded. A frame in which the partial has no peak doesn't lower the mean.
+- Less than 6 dB below the highest level that's played is ff. Each further 6 dB gives f, mf, mp, p and
+  pp, and anything lower is ppp.
+- The score has a named part for each player, in order and at sounding pitch. Its clef is bass if the
+  middle of the range is below C4, and otherwise treble.
+- A step is a quarter note in 4/4, at the recording's tempo, which is marked on the top part. Rests
+  fill the last bar.
+- Within a bar, a run of rests is one symbol, and so is a note while it's held at one dynamic. A held
+  note is tied over bar lines and changes of dynamic.
+- A dynamic is marked on a part's first note, and wherever it differs from that part's last mark.
+- The score spells notes as the table does, and every raised note shows its accidental, even if it's
+  tied. A natural is shown after an accidental on the same line or space in that bar. MusicXML has only
+  the octaves 0 to 9, so a note just outside them is spelled from C0 or B9.
