@@ -198,6 +198,34 @@ pub fn Analysis.frame_at(self, moment: Length) -> Size? {
   @framing.nearest_frame(Int(sample))
 }
 
+// Returns whether a length of time is at least this many hops.
+pub fn Analysis.spans_hops(self, length: Length, hops: u8) -> Bool {
+  samples_in(length, @rate) >= i128(hops) * @framing.hop
+}
+
+// Says that the frame's time is earlier than the moment. Nothing is rounded.
+pub spec fn Analysis.is_before(self, frame: Int, moment: Duration) -> Bool {
+  frame * @framing.hop * 1_000_000 < moment.micros() * @rate
+}
+
+// Returns the first frame whose time is the moment or later, which may be past the last frame.
+pub fn Analysis.first_frame_from(self, moment: Length) -> Int {
+  claim @is_before(result - 1, moment) and not @is_before(result, moment)
+
+  per_frame = i128(@framing.hop) * 1_000_000
+  Int((i128(moment.micros()) * @rate + per_frame - 1) / per_frame)
+}
+
+// Returns the frame that's nearest to halfway between two moments. That may be on half a
+// microsecond, which a Duration can't hold.
+pub fn Analysis.frame_between(self, start: Length, end: Length) -> Size {
+  claim every middle: Length {
+    if middle - start == end - middle and not @has_ended_by(middle) { result == @frame_at(middle) }
+  }
+
+  @framing.nearest_frame(Int((i128(start.micros()) + end.micros()) * @rate / 2_000_000))
+}
+
 pub fn Analysis.energy_of(self, partial: Partial) -> F64 { energy(@frames, partial) }
 
 // Returns the partial's mean frequency, in which its loud peaks count for the most.
