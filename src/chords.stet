@@ -7,7 +7,8 @@ import ./pitch { Pitch }
 import ./tracking { Point }
 
 // `partial` is a position in the analysis's partials, and `point` is its peak in the chord's frame.
-pub data Note { pitch: Pitch, partial: Size, point: Point }
+// If only one player may have the note, `bound_to` is that player's position in the ensemble.
+pub data Note { pitch: Pitch, partial: Size, point: Point, bound_to: Size? = none }
 
 // `parts` has an item for each instrument, in the ensemble's order, which is none if it rests.
 pub data Chord { frame: Size, parts: List<Note?> }
@@ -24,6 +25,13 @@ pub spec fn is_sounding(sound: Analysis, frame: Int, note: Note) -> Bool {
 pub spec fn is_playable(parts: [Note?], ensemble: [Instrument]) -> Bool {
   parts.size == ensemble.size and every at, part in parts {
     if part is some(note) { ensemble[at].lowest <= note.pitch <= ensemble[at].highest }
+  }
+}
+
+// Says that a note that's bound to one player isn't given to another.
+pub spec fn keeps_bonds(parts: [Note?]) -> Bool {
+  every at, part in parts {
+    if part is some(note) and note.bound_to is some(player) { player == at }
   }
 }
 
@@ -109,28 +117,36 @@ fn sounding_notes(sound: Analysis, frame: Size) -> List<Note> {
 
 // This is more than a whole chord's strain. A range is within 250 quarter tones, so a chord has at
 // most that many notes, each of which costs under 250 * 250.
-const out_of_range: u32 = 1 << 30
+const forbidden: u32 = 1 << 30
+
+fn Note.can_go_to(self, player: Size, ensemble: [Instrument]) -> Bool {
+  ensemble[player].can_play(@pitch) and (@bound_to is none or @bound_to == player)
+}
 
 // Grows toward the ends of the range. Squaring it keeps the parts from crossing without need.
-fn strain(instrument: Instrument, note: Pitch) -> u32 {
-  if not instrument.can_play(note) { return out_of_range }
-  u32((2 * note - instrument.lowest - instrument.highest).pow(2))
+fn strain(note: Note, player: Size, ensemble: [Instrument]) -> u32 {
+  if not note.can_go_to(player, ensemble) { return forbidden }
+  u32((2 * note.pitch - ensemble[player].lowest - ensemble[player].highest).pow(2))
 }
 
 // Gives each note an instrument of its own, with the least strain, or returns none if it can't.
 fn voice(notes: [Note], ensemble: [Instrument]) -> List<Note?>? {
   require notes.size <= ensemble.size
   claim if result is some(voiced) {
-    is_playable(voiced, ensemble) and is_drawn_from(voiced, notes)
+    is_playable(voiced, ensemble) and keeps_bonds(voiced) and is_drawn_from(voiced, notes)
   }
 
   claim if has_distinct_pitches(notes) and result is some(voiced) { doubles_no_pitch(voiced) }
 
-  costs = ensemble.flat_map(instrument => notes.map(note => strain(instrument, note.pitch)))
+  var costs = List<u32>()
+  for player in 0..ensemble.size {
+    for note in notes { costs.push(strain(note, player, ensemble)) }
+  }
+
   var parts = List<Note?>()
   for at, choice in graph.min_cost_assignment(ensemble.size, notes.size, costs) {
     part = choice.map(column => notes[Int(column)])
-    if part is some(note) and not ensemble[at].can_play(note.pitch) { return none }
+    if part is some(note) and not note.can_go_to(at, ensemble) { return none }
     if part is not none and parts.has(part) { panic("an assignment uses each note only once") }
     parts.push(part)
   }
@@ -140,9 +156,9 @@ fn voice(notes: [Note], ensemble: [Instrument]) -> List<Note?>? {
 
 // Takes each note in turn if it can be played along with those before it, moving them to other
 // instruments if need be. The playable sets of notes form a matroid, so if the loudest come first,
-// no other chord has more power. No pitch is doubled.
-fn orchestrate(candidates: [Note], ensemble: [Instrument]) -> List<Note?> {
-  claim is_playable(result, ensemble) and is_drawn_from(result, candidates)
+// no other chord has more power. Only the first note on each pitch is tried, so none is doubled.
+pub fn orchestrate(candidates: [Note], ensemble: [Instrument]) -> List<Note?> {
+  claim is_playable(result, ensemble) and keeps_bonds(result) and is_drawn_from(result, candidates)
   claim doubles_no_pitch(result)
 
   var parts: List<Note?> = List.filled(ensemble.size, none)

@@ -209,3 +209,24 @@ test "a chord never captures more than there is" (seed: Int) {
     expect 0.0 < chord.share_of(analyzed) <= 1.0 + 1e-12
   }
 }
+
+fn bound(note: Note, player: Size) -> Note { Note { ..note, bound_to: player } }
+
+fn partials_played(candidates: [Note], ensemble: Str) -> List<Size?> {
+  orchestrate(candidates, instruments.parse_ensemble(ensemble)).map(part => part?.partial)
+}
+
+test "a bound note goes to its own player or to nobody" {
+  [high, low, lowest] = notes_of([160, 120, 100]) else panic("there's a note for each pitch")
+  expect partials_played([high, low], "viola,violin") == [1, 0]
+  expect partials_played([bound(high, 0), low], "viola,violin") == [0, 1]
+  expect partials_played([high, bound(low, 1)], "viola,violin") == [0, 1]
+  expect partials_played([bound(high, 0), bound(low, 0)], "viola,violin") == [0, none]
+  expect partials_played([bound(lowest, 1)], "viola,violin") == [none, none]
+  expect partials_played([lowest, bound(high, 0)], "viola,violin") == [2, none]
+}
+
+test "the louder of two notes on one pitch keeps the other out, even if it can't be played" {
+  [louder, quieter] = notes_of([100, 100]) else panic("there's a note for each pitch")
+  expect partials_played([bound(louder, 1), quieter], "viola,violin") == [none, none]
+}
