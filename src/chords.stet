@@ -13,11 +13,16 @@ pub data Note { pitch: Pitch, partial: Size, point: Point, bound_to: Size? = non
 // `parts` has an item for each instrument, in the ensemble's order, which is none if it rests.
 pub data Chord { frame: Size, parts: List<Note?> }
 
-// Says that the note is the nearest pitch to a peak that its partial has in this frame.
-pub spec fn is_sounding(sound: Analysis, frame: Int, note: Note) -> Bool {
+// Says that the note comes from a peak that its partial has in this frame.
+pub spec fn has_peak_in(sound: Analysis, frame: Int, note: Note) -> Bool {
   note.partial < sound.partials.size
     and sound.partials[note.partial].points.has(note.point)
     and note.point.frame == frame
+}
+
+// Says that the note is the nearest pitch to a peak that its partial has in this frame.
+pub spec fn is_sounding(sound: Analysis, frame: Int, note: Note) -> Bool {
+  has_peak_in(sound, frame, note)
     and note.pitch == pitch.nearest(sound.frames[frame].peaks[note.point.peak].hz)
 }
 
@@ -93,7 +98,7 @@ spec fn is_drawn_from(parts: [Note?], notes: [Note]) -> Bool {
 }
 
 // Returns a note for each partial that has a peak in this frame, the loudest first.
-fn sounding_notes(sound: Analysis, frame: Size) -> List<Note> {
+pub fn sounding_notes(sound: Analysis, frame: Size) -> List<Note> {
   claim every note in result { is_sounding(sound, frame, note) }
   claim every partial in sound.partials {
     every point in partial.points {

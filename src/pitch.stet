@@ -17,6 +17,10 @@ pub fn nearest(hz: F64) -> Pitch {
 // Returns how far the frequency is above its nearest pitch, from -25 to 25 cents.
 pub fn cents_off(hz: F64) -> F64 { 50.0 * (exact_pitch(hz) - F64(nearest(hz))) }
 
+pub fn is_within_50_cents(hz: F64, pitch: Pitch) -> Bool {
+  (exact_pitch(hz) - F64(pitch)).abs() <= 1.0
+}
+
 const semitone_names: List<Text> = ["C", "C#", "D", "D#", "E", "F", "F#", "G", "G#", "A", "A#", "B"]
 
 // Middle C is C4, and a + raises a note by a quarter tone: C4, C+4, C#4, C#+4, D4.

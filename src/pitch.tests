@@ -13,6 +13,12 @@ test "the nearest pitch is within an eighth of a tone, by the cents that are rep
   expect (pitch_hz * 2.0.pow(cents_off(hz) / 1200.0)).is_near(hz, 1e-6)
 }
 
+test "a pitch reaches 50 cents each way" {
+  side = each(-1.0, 1.0)
+  expect is_within_50_cents(440.0 * 2.0.pow(side * 49.99 / 1200.0), 138)
+  expect not is_within_50_cents(440.0 * 2.0.pow(side * 50.01 / 1200.0), 138)
+}
+
 test "every name from C0 to B+9 reads back" {
   for pitch in 24..264 { expect parse(name(pitch)) == pitch }
 }

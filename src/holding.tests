@@ -1,0 +1,127 @@
+import ./analysis { Settings }
+import ./pitch { Pitch }
+import ./sounds { noise, sine, sound }
+import ./tracking { Point }
+
+// Each tone is a frequency and an amplitude. Give the loudest first, so that their positions are
+// those of their partials.
+fn steady(tones: [(F64, F64)]) -> Analysis {
+  recording = sound(100ms, time => tones.sum(((hz, amplitude)) => amplitude * sine(hz, time)))
+  analysis.analyze(recording, Settings {})
+}
+
+fn had(name: Str, partial: Size) -> Note? {
+  Note { pitch: try pitch.parse(name), partial, point: Point { frame: 0, peak: 0 } }
+}
+
+// Gives each player's note and its partial, or a dash.
+fn played(analyzed: Analysis, before: [Note?], ensemble: Str, hold: Hold = 6.0) -> Text {
+  chord = chord_after(analyzed, before, 5, instruments.parse_ensemble(ensemble), hold)
+  chord.parts
+    .map(part => part.map(note => "{pitch.name(note.pitch)}/{note.partial}") else "-")
+    .join(" ")
+}
+
+test "a partial stays with its player, though another would suit it better" {
+  analyzed = steady([(880.0, 0.4), (330.0, 0.1)])
+  expect played(analyzed, [], "flute,cello") == "A5/0 E4/1"
+  expect played(analyzed, [none, had("A5", 0)], "flute,cello") == "E4/1 A5/0"
+}
+
+// The tones are 6.02 dB apart.
+test "a partial that was played gives way only to one that's louder by more than the hold" {
+  analyzed = steady([(660.0, 0.4), (440.0, 0.2)])
+  expect played(analyzed, [had("A4", 1)], "violin", each(0.0, 6.0)) == "E5/0"
+  expect played(analyzed, [had("A4", 1)], "violin", each(6.1, 1e9, F64.infinity())) == "A4/1"
+}
+
+test "a partial keeps its written pitch for 50 cents, and then takes its nearest" {
+  (cents, expected) = each((-51.0, "G#+4/0"), (-49.0, "A4/0"), (49.0, "A4/0"), (51.0, "A+4/0"))
+  analyzed = steady([(440.0 * 2.0.pow(cents / 1200.0), 0.5)])
+  expect played(analyzed, [had("A4", 0)], "violin") == expected
+}
+
+test "a range applies to the written pitch, and nobody else takes a partial that leaves it" {
+  before = [had("A4", 0), none]
+  expect played(steady([(452.0, 0.5)]), before, "glass=A4:A4,viola") == "A4/0 -"
+  expect played(steady([(454.0, 0.5)]), before, "glass=A4:A4,viola") == "- -"
+}
+
+// The quieter tone is nearest to A+7, and is 6.02 dB down.
+test "the hold settles a contest for one pitch, and the loser takes no other" {
+  analyzed = steady([(3500.0, 0.4), (3600.0, 0.2)])
+  ensemble = "piccolo,whistle=C7:C8"
+  expect played(analyzed, [had("A7", 1), none], ensemble, 6.1) == "A7/1 -"
+  expect played(analyzed, [had("A7", 1), none], ensemble, 6.0) == "- A7/0"
+  expect played(analyzed, [had("A7", 1), had("A7", 0)], ensemble, F64.infinity()) == "- A7/0"
+}
+
+// The rest of this file is a plain model, written from the rules and not from the code.
+type Wish { partial: Int, pitch: Pitch, weight: F64, player: Int? }
+
+fn wishes(analyzed: Analysis, before: [Note?], frame: Int, hold: F64) -> List<Wish> {
+  var all = List<Wish>()
+  for at, partial in analyzed.partials {
+    peak = analyzed.peak_at(partial.points.first_where(point => point.frame == frame) else continue)
+    var wish = Wish { partial: at, pitch: pitch.nearest(peak.hz), weight: peak.power, player: none }
+    for player, part in before {
+      if part is some(note) and note.partial == at {
+        wish.player = player
+        wish.weight *= 10.0.pow(hold / 10.0)
+        written_hz = 440.0 * 2.0.pow(F64(note.pitch - 138) / 24.0)
+        if (1200.0 * (peak.hz / written_hz).log2()).abs() <= 50.0 { wish.pitch = note.pitch }
+      }
+    }
+
+    all.push(wish)
+  }
+
+  all.filter(wish => not all.any(other => other.pitch == wish.pitch and other.weight > wish.weight))
+}
+
+// Tries every way of giving the players from `player` on a rest or a wish. Returns the most weight
+// that they can play, and the least distance from the middles of their ranges that goes with it.
+fn best(left: [Wish], ensemble: [Instrument], player: Int) -> (F64, Int) {
+  instrument = ensemble.get(player) else return (0.0, 0)
+  var (most, least) = best(left, ensemble, player + 1)
+  for wish in left {
+    if not instrument.can_play(wish.pitch) or (wish.player else player) != player { continue }
+    others = best(left.filter(other => other.partial != wish.partial), ensemble, player + 1)
+    (weight, distance) = (others.0 + wish.weight, others.1 + off_middle(instrument, wish.pitch))
+    if weight > most + 1e-12 or (weight > most - 1e-12 and distance < least) {
+      (most, least) = (weight, distance)
+    }
+  }
+
+  (most, least)
+}
+
+fn off_middle(instrument: Instrument, note: Pitch) -> Int {
+  (2 * note - instrument.lowest - instrument.highest).pow(2)
+}
+
+type High = Int where 204 <= it < 212
+type Ranges = List<(High, High)> where it.size <= 4
+
+// High in noise, partials wander, and often want the same pitch.
+test "each step of noise is the model's best, and is voiced as well" (seed: Int, ranges: Ranges) {
+  analyzed = analysis.analyze(noise(100ms, seed), Settings { window: 40ms, min_length: 0s })
+  ensemble = ranges.map(((a, b)) => Instrument { name: "x", lowest: min(a, b), highest: max(a, b) })
+  hold = each(0.0, 6.0)
+  var before = List<Note?>()
+  for frame in 0..analyzed.frames.size by 2 {
+    wanted = wishes(analyzed, before, frame, hold)
+    before = chord_after(analyzed, before, frame, ensemble, hold).parts
+    var weight = 0.0, distance = 0
+    for player, part in before {
+      note = part else continue
+      wish = wanted.first_where(one => one.partial == note.partial) else panic("it lost its pitch")
+      expect note.pitch == wish.pitch and (wish.player else player) == player
+      weight += wish.weight
+      distance += off_middle(ensemble[player], note.pitch)
+    }
+
+    (most, least) = best(wanted, ensemble, 0)
+    expect weight.is_near(most, 1e-11) and distance == least
+  }
+}
