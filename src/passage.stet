@@ -1,0 +1,82 @@
+// Scores a run of steps, with held notes and dynamics.
+import ./analysis { Analysis }
+import ./chords { Chord, Note, doubles_no_partial, doubles_no_pitch, is_playable }
+import ./dynamics { Dynamic }
+import ./holding { Hold, is_in_tune, keeps_players }
+import ./instruments { Instrument }
+import ./pitch { Pitch }
+import ./steps { Step }
+
+// A note as it's written. It's held if it goes on from the step before, and otherwise it's new.
+pub data Written { pitch: Pitch, dynamic: Dynamic, is_held: Bool }
+
+// `cells` has an item for each player, in the ensemble's order, which is none for a rest.
+pub data Row { start: Duration, chord: Chord, cells: List<Written?> }
+
+fn choose_chords(
+  sound: Analysis,
+  timeline: [Step],
+  ensemble: [Instrument],
+  hold: Hold,
+) -> List<Chord> {
+  var chosen = List<Chord>(), before = List<Note?>()
+  for step in timeline {
+    chord = holding.chord_after(sound, before, step.frame, ensemble, hold)
+    before = chord.parts
+    chosen.push(chord)
+  }
+
+  chosen
+}
+
+// A partial only keeps its pitch from one step to the next while it's within 50 cents, since
+// otherwise another pitch is nearer.
+fn continues(note: Note, before: Note?) -> Bool {
+  before is some(earlier) and earlier.partial == note.partial and earlier.pitch == note.pitch
+}
+
+fn level_of(sound: Analysis, note: Note, step: Step) -> F64 {
+  dynamics.level(sound, sound.partials[note.partial], step)
+}
+
+fn highest_level(sound: Analysis, timeline: [Step], played: [Chord]) -> F64 {
+  var highest = 0.0
+  for at, chord in played {
+    for note in chord.notes() { highest = max(highest, level_of(sound, note, timeline[at])) }
+  }
+
+  highest
+}
+
+// Returns a row for each step.
+pub fn arrange(sound: Analysis, timeline: [Step], ensemble: [Instrument], hold: Hold) -> List<Row> {
+  claim result.size == timeline.size
+  claim every row in result { is_playable(row.chord.parts, ensemble) }
+  claim every row in result {
+    doubles_no_partial(row.chord.parts) and doubles_no_pitch(row.chord.parts)
+  }
+
+  claim every at, row in result {
+    every part in row.chord.parts {
+      if part is some(note) { is_in_tune(sound, timeline[at].frame, note) }
+    }
+  }
+
+  claim every at in 1..result.size {
+    keeps_players(result[at - 1].chord.parts, result[at].chord.parts)
+  }
+
+  played = choose_chords(sound, timeline, ensemble, hold)
+  highest = highest_level(sound, timeline, played)
+  List.filled_by(timeline.size, at => {
+    cells = List.filled_by(ensemble.size, player => {
+      played[at].parts[player].map(note => Written {
+        pitch: note.pitch,
+        dynamic: Dynamic.of(level_of(sound, note, timeline[at]), highest),
+        is_held: at > 0 and continues(note, played[at - 1].parts[player]),
+      })
+    })
+
+    Row { start: timeline[at].start, chord: played[at], cells }
+  })
+}

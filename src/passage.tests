@@ -1,0 +1,41 @@
+import ./analysis { Settings }
+import ./sounds { sine, sound }
+import ./steps { Timing }
+import ./wav { Recording }
+
+fn spelled(cell: Written?) -> Text {
+  note = cell else return "-"
+  "{if note.is_held { "~" } else { "" }}{pitch.name(note.pitch)} {note.dynamic}"
+}
+
+fn scored(recording: Recording, ensemble: Str, timing: Timing = Timing {}) -> List<Text> {
+  analyzed = analysis.analyze(recording, Settings {})
+  players = instruments.parse_ensemble(ensemble)
+  arrange(analyzed, steps.cut(analyzed, timing), players, 6.0)
+    .map(row => row.cells.map(spelled).join(", "))
+}
+
+test "a pitch that's struck again is a new note" {
+  recording = sound(1500ms, time => if 0.9 <= time < 1.1 { 0.0 } else { sine(440.0, time) })
+  expect scored(recording, "flute") == ["A4 ff", "~A4 ff", "A4 ff"]
+}
+
+// The tone rises by 20 cents in each step, from A4 in the middle of the first.
+test "a slow glide is measured from the written pitch, and not from the last peak" {
+  growth = 2.0.ln() * 40.0 / 1200.0
+  recording = sound(3500ms, time => sine(440.0, (growth * (time - 0.25)).exp() / growth))
+  expect scored(recording, "flute")
+    == ["A4 ff", "~A4 ff", "~A4 ff", "A+4 ff", "~A+4 ff", "~A+4 ff", "A#4 ff"]
+}
+
+// The A4 falls by 7 dB in each step. The louder A2 is out of the flute's reach.
+test "dynamics are measured from the highest level that's played in the passage" {
+  recording = sound(2s, time => sine(110.0, time) + 0.1 * 10.0.pow(-0.7 * time) * sine(440.0, time))
+  expect scored(recording, "flute") == ["A4 ff", "~A4 f", "~A4 mf", "~A4 mp"]
+  expect scored(recording, "flute", Timing { from: 1s }) == ["A4 ff", "~A4 f"]
+  expect scored(recording, "flute,tuba", Timing { to: 1s }) == ["A4 mp, A2 ff", "~A4 p, ~A2 ff"]
+}
+
+test "silence is all rests" {
+  expect scored(sound(1s, _ => 0.0), "flute,tuba") == ["-, -", "-, -"]
+}
