@@ -4,8 +4,11 @@ import io
 import system
 import ./analysis { Analysis, Length, Settings }
 import ./chords
-import ./instruments
+import ./holding { Hold }
+import ./instruments { Instrument }
+import ./passage
 import ./report
+import ./steps { Timing }
 import ./wav
 
 // Follows the overtones of a recorded sound, and reduces them to chords for an ensemble.
@@ -14,6 +17,7 @@ type Command =
   | partials(file: cli.FileOrDash, Listing, Settings)  // list the partials, strongest first
   | follow(file: cli.FileOrDash, rank: Count, Settings)  // list one partial's peaks, frame by frame
   | chords(file: cli.FileOrDash, Scoring, Settings)  // print a chord for each moment
+  | passage(file: cli.FileOrDash, Arranging, Timing, Settings)  // score a passage, step by step
   | instruments  // list the standard instruments and their ranges
 
 type Count = Int where it >= 1, "has to be at least 1"
@@ -29,8 +33,14 @@ data Scoring {
   ensemble: Text,    // the players, such as flute,violin,violin,saw=C4:C7
 }
 
+data Arranging {
+  ensemble: Text,    // the players, such as flute,violin,violin,saw=C4:C7
+  hold: Hold = 6.0,  // how much louder a partial counts if it was played in the step before
+}
+
 Command is cli.Cli
 Scoring is cli.Cli { moments as "--at TIME", ensemble as "--ensemble LIST" }
+Arranging is cli.Cli { ensemble as "--ensemble LIST", hold as "--hold DB" }
 Listing is cli.Cli
 
 // A run that can't go on, with the message for the user.
@@ -54,11 +64,14 @@ fn follow(sound: Analysis, rank: Count) -> Text {
   report.path(sound, partial)
 }
 
-fn score(file: cli.FileOrDash, scoring: Scoring, settings: Settings) -> Text {
-  ensemble = instruments.parse_ensemble(scoring.ensemble) catch e {
+fn read_ensemble(list: Str) -> List<Instrument> {
+  instruments.parse_ensemble(list) catch e {
     fail Refusal { message: "--ensemble: '{e.entry}' {e.problem.message}" }
   }
+}
 
+fn score(file: cli.FileOrDash, scoring: Scoring, settings: Settings) -> Text {
+  ensemble = read_ensemble(scoring.ensemble)
   sound = analyze_file(file, settings)
   printed = scoring.moments.map(moment => {
     chord = chords.chord_at(sound, moment, ensemble) else fail Refusal {
@@ -71,11 +84,28 @@ fn score(file: cli.FileOrDash, scoring: Scoring, settings: Settings) -> Text {
   printed.join("\n")
 }
 
+fn arrange(file: cli.FileOrDash, arranging: Arranging, timing: Timing, settings: Settings) -> Text {
+  ensemble = read_ensemble(arranging.ensemble)
+  sound = analyze_file(file, settings)
+  timeline = steps.cut(sound, timing) catch problem {
+    message = match problem {
+      :past_end(to) => "--to {to} is past the recording's end, at {sound.length()}"
+      :short_step => "--step {timing.step} is under two hops, so lengthen it or shorten --hop"
+      :no_whole_step(to) => "there's no whole step of {timing.step} from {timing.from} to {to}"
+    }
+
+    fail Refusal { message }
+  }
+
+  report.passage(sound, passage.arrange(sound, timeline, ensemble, arranging.hold), ensemble)
+}
+
 fn run(command: Command) -> Text {
   match command {
     :partials(file, listing, settings) => report.partials(analyze_file(file, settings), listing.top)
     :follow(file, rank, settings) => follow(analyze_file(file, settings), rank)
     :chords(file, scoring, settings) => score(file, scoring, settings)
+    :passage(file, arranging, timing, settings) => arrange(file, arranging, timing, settings)
     :instruments => report.standard_instruments()
   }
 }

@@ -229,3 +229,105 @@ test "a rumble that's too low to measure gives no note" with scenarios {
       .starts_with("bassoon A4 0 440.0")
   })
 }
+
+// These are the owner's examples of passages: short sounds of 8 bits, at 2,400 Hz.
+const recordings = embed "../test/recordings/"
+
+fn with_recordings(scene: fn()) {
+  with_tool(() => {
+    for (name, bytes) in recordings { scenarios.write_file(name, bytes) }
+    scene()
+  })
+}
+
+test "passage leaves a ringing partial with its player when another enters" with scenarios {
+  with_recordings(() => {
+    expect run_command("passage entry.wav --ensemble flute,clarinet,tuba=D1:F3 --floor 40")
+      == printed("""
+        time s  flute   clarinet  tuba  captures
+         0.000  rest    C5 ff     rest    100.0%
+         0.500  E+4 f   ~C5 ff    rest    100.0%
+         1.000  ~E+4 f  ~C5 ff    rest    100.0%
+        """)
+  })
+}
+
+test "a held note gives way later than it would with --hold 0" with scenarios {
+  with_recordings(() => {
+    expect run_command("passage takeover.wav --ensemble violin --floor 40") == printed("""
+      time s  violin  captures
+       0.000  A4 f       82.8%
+       0.500  ~A4 f      32.2%
+       1.000  E5 ff      91.5%
+      """)
+    expect run_command("passage takeover.wav --ensemble violin --floor 40 --hold 0") == printed("""
+      time s  violin  captures
+       0.000  A4 f       82.8%
+       0.500  E5 f       67.8%
+       1.000  ~E5 ff     91.5%
+      """)
+  })
+}
+
+test "a partial that glides out of its player's range rests before another takes it"
+    with scenarios {
+  with_recordings(() => {
+    expect run_command("passage glide.wav --ensemble glass=G#4:A+4,viola --step 250ms --floor 40")
+      == printed("""
+        time s  glass   viola    captures
+         0.000  A4 ff   rest       100.0%
+         0.250  ~A4 ff  rest       100.0%
+         0.500  A+4 ff  rest       100.0%
+         0.750  rest    rest         0.0%
+         1.000  rest    A#4 ff     100.0%
+         1.250  rest    ~A#4 ff    100.0%
+        """)
+  })
+}
+
+test "a fading note goes through every dynamic, and is new after a pause" with scenarios {
+  with_recordings(() => {
+    expect run_command(
+      "passage fade.wav --ensemble cello --from 200ms --to 2900ms --step 300ms --floor 46"
+    )
+      == printed("""
+        time s  cello    captures
+         0.200  G3 ff      100.0%
+         0.500  ~G3 ff     100.0%
+         0.800  ~G3 f       99.9%
+         1.100  G3 mf       99.6%
+         1.400  ~G3 mp      98.7%
+         1.700  ~G3 p       97.0%
+         2.000  ~G3 pp      91.9%
+         2.300  ~G3 pp      64.4%
+         2.600  ~G3 ppp     47.1%
+        """)
+  })
+}
+
+test "a partial that takes over a pitch is a new note" with scenarios {
+  with_recordings(() => {
+    expect run_command("passage one_pitch.wav --ensemble flute,violin --window 200ms --floor 30")
+      == printed("""
+        time s  flute  violin  captures
+         0.000  B5 f   rest       99.9%
+         0.500  ~B5 f  rest       33.2%
+         1.000  B5 ff  rest       90.0%
+        """)
+  })
+}
+
+test "passage refuses times and holds that it can't use" with scenarios {
+  (options, message) = each(
+    ("--to 1600ms", "--to 1.6s is past the recording's end, at 1.5s"),
+    ("--step 19ms", "--step 19ms is under two hops, so lengthen it or shorten --hop"),
+    ("--hop 50ms --step 99ms", "--step 99ms is under two hops, so lengthen it or shorten --hop"),
+    ("--hold -1", "--hold: can't be negative (see --help)"),
+    ("--from 1.1s", "there's no whole step of 500ms from 1.1s to 1.5s"),
+    ("--from 1s --to 0.5s", "there's no whole step of 500ms from 1s to 500ms"),
+  )
+
+  with_recordings(() => {
+    expect run_command("passage entry.wav --ensemble flute {options}") == refused(message)
+  })
+}

@@ -3,6 +3,7 @@ import unicode
 import ./analysis { Analysis }
 import ./chords { Chord }
 import ./instruments { Instrument }
+import ./passage { Row, Written }
 import ./pitch
 import ./tracking { Partial }
 
@@ -103,6 +104,24 @@ pub fn chord(analysis: Analysis, played: Chord, ensemble: [Instrument]) -> Text 
   time = analysis.seconds_at(played.frame).to_fixed(3)
   share = percent(played.share_of(analysis))
   "At {time} s, the chord captures {share} of the sound\n{aligned(rows, "<<>>>>>")}"
+}
+
+fn cell(written: Written?) -> Text {
+  note = written else return "rest"
+  tie = if note.is_held { "~" } else { "" }
+  "{tie}{pitch.name(note.pitch)} {note.dynamic}"
+}
+
+// Lists what each player has in each step.
+pub fn passage(analysis: Analysis, played: [Row], ensemble: [Instrument]) -> Text {
+  names = ensemble.map(instrument => instrument.name)
+  var rows: List<List<Text>> = [["time s"] + names + ["captures"]]
+  for row in played {
+    start = row.start.float_seconds().to_fixed(3)
+    rows.push([start] + row.cells.map(cell) + [percent(row.chord.share_of(analysis))])
+  }
+
+  aligned(rows, ">{"<".repeat(ensemble.size)}>")
 }
 
 pub fn standard_instruments() -> Text {

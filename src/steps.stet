@@ -10,7 +10,7 @@ pub data Timing {
 
 pub Timing is cli.Cli
 
-pub type Problem = past_end(Duration) | short_step | no_whole_step
+pub type Problem = past_end(to: Duration) | short_step | no_whole_step(to: Duration)
 
 // A step is heard in `frame`. The frames whose times lie in it are `first_frame..end_frame`.
 pub data Step { start: Length, frame: Size, first_frame: Int, end_frame: Int }
@@ -31,6 +31,6 @@ pub fn cut(sound: Analysis, timing: Timing) -> List<Step> {
   if sound.frame_at(to) is none { fail Problem.past_end(to) }
   if not sound.spans_hops(timing.step, 2) { fail Problem.short_step }
   count = (to - timing.from) / timing.step
-  if count < 1 { fail Problem.no_whole_step }
+  if count < 1 { fail Problem.no_whole_step(to) }
   List.filled_by(count, at => step_at(sound, timing.from + timing.step * at, timing.step))
 }

@@ -28,9 +28,9 @@ test "an end past the recording's, a step under two hops and an empty passage ar
   expect cut(analyzed, Timing { to: 1200ms, step: 20ms }).size == 60
   expect cut(analyzed, Timing { to: each(1_200_125us, 100_000_000h) }) fails :past_end(_)
   expect cut(analyzed, Timing { step: each(0s, 19_999us) }) fails :short_step
-  expect cut(analyzed, Timing { from: each(701ms, 1200ms, 100_000_000h) }) fails :no_whole_step
-  expect cut(analyzed, Timing { from: 1s, to: 100ms }) fails :no_whole_step
-  expect cut(analyzed, Timing { step: each(1201ms, 100_000_000h) }) fails :no_whole_step
+  expect cut(analyzed, Timing { from: each(701ms, 1200ms, 100_000_000h) }) fails :no_whole_step(_)
+  expect cut(analyzed, Timing { from: 1s, to: 100ms }) fails :no_whole_step(_)
+  expect cut(analyzed, Timing { step: each(1201ms, 100_000_000h) }) fails :no_whole_step(_)
 }
 
 type Micros = Int where 0 <= it <= 2000
