@@ -6,6 +6,7 @@ import ./analysis { Analysis, Length, Settings }
 import ./chords
 import ./holding { Hold }
 import ./instruments { Instrument }
+import ./musicxml
 import ./passage
 import ./report
 import ./steps { Timing }
@@ -36,6 +37,7 @@ data Scoring {
 data Arranging {
   ensemble: Text,    // the players, such as flute,violin,violin,saw=C4:C7
   hold: Hold = 6.0,  // how much louder a partial counts if it was played in the step before
+  musicxml: Bool,    // print a MusicXML score in place of the table
 }
 
 Command is cli.Cli
@@ -97,7 +99,9 @@ fn arrange(file: cli.FileOrDash, arranging: Arranging, timing: Timing, settings:
     fail Refusal { message }
   }
 
-  report.passage(sound, passage.arrange(sound, timeline, ensemble, arranging.hold), ensemble)
+  rows = passage.arrange(sound, timeline, ensemble, arranging.hold)
+  if arranging.musicxml { return musicxml.score(rows, ensemble, timing.step) }
+  report.passage(sound, rows, ensemble)
 }
 
 fn run(command: Command) -> Text {

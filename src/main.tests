@@ -331,3 +331,11 @@ test "passage refuses times and holds that it can't use" with scenarios {
     expect run_command("passage entry.wav --ensemble flute {options}") == refused(message)
   })
 }
+
+test "--musicxml prints a score in place of the table" with scenarios {
+  with_recordings(() => {
+    xml = run_command("passage takeover.wav --ensemble violin --step 250ms --musicxml").stdout
+    expect xml.starts_with("<?xml ") and xml.ends_with("</score-partwise>\n")
+    expect xml.contains(`<sound tempo="240"/>`) and xml.count("<measure ") == 2
+  })
+}

@@ -4,6 +4,7 @@
 pub type Pitch = Int
 
 const per_octave = 24
+pub const middle_c: Pitch = 120
 const a4: Pitch = 138
 const a4_hz = 440.0
 
@@ -28,6 +29,18 @@ pub fn name(pitch: Pitch) -> Text {
   step = pitch.floor_mod(per_octave)
   quarter = if step % 2 == 1 { "+" } else { "" }
   "{semitone_names[step / 2]}{quarter}{pitch.floor_div(per_octave) - 1}"
+}
+
+// A letter in an octave, and how many quarter tones the pitch lies above that.
+pub data Spelling { letter: Str, octave: Int, raised_by: Int }
+
+// Spells a pitch as `name` does, but only in the octaves 0 to 9, as a range or a score has to be.
+pub fn spell(pitch: Pitch) -> Spelling {
+  octave = (pitch.floor_div(per_octave) - 1).clamp(0, 9)
+  step = pitch - (octave + 1) * per_octave
+  semitone = (step / 2).clamp(0, 11)
+  natural = if semitone_names[semitone].ends_with("#") { semitone - 1 } else { semitone }
+  Spelling { letter: semitone_names[natural], octave, raised_by: step - 2 * natural }
 }
 
 table accidental_steps(accidental: Str) -> Int? {

@@ -29,6 +29,17 @@ test "flats are read, even across the edge of an octave" {
   expect parse("Cb4") == parse("B3") and parse("B#3") == parse("C4")
 }
 
+test "every pitch that a range can hold is spelled so that it reads back" {
+  for pitch in 22..266 {
+    Spelling { letter, octave, raised_by } = spell(pitch)
+    spelled = "{letter}{["b", "b+", "", "+", "#", "#+"][raised_by + 2]}{octave}"
+    expect parse(spelled) == pitch
+    if 24 <= pitch < 264 { expect spelled == name(pitch) }
+  }
+
+  expect parse("Cb0") == 22 and parse("B#+9") == 265
+}
+
 test "other names are refused" {
   expect parse(each("", "C", "4", "H4", "c4", "C##4", "C10", "C-1", "C♯4", "é4", "C4 ")) is none
 }
