@@ -226,6 +226,16 @@ pub fn Analysis.frame_between(self, start: Length, end: Length) -> Size {
   @framing.nearest_frame(Int((i128(start.micros()) + end.micros()) * @rate / 2_000_000))
 }
 
+// Returns, for each frame, the positions of the partials that have a peak in it.
+pub fn Analysis.partials_by_frame(self) -> List<List<Size>> {
+  var sounding = List.filled(@frames.size, List<Size>())
+  for at, partial in @partials {
+    for point in partial.points { sounding[point.frame].push(at) }
+  }
+
+  sounding
+}
+
 pub fn Analysis.energy_of(self, partial: Partial) -> F64 { energy(@frames, partial) }
 
 // Returns the partial's mean frequency, in which its loud peaks count for the most.

@@ -97,8 +97,16 @@ spec fn is_drawn_from(parts: [Note?], notes: [Note]) -> Bool {
   }
 }
 
+// Returns none if the partial has no peak in this frame.
+pub fn note_in(sound: Analysis, partial: Size, frame: Size) -> Note? {
+  points = sound.partials[partial].points
+  point = try points.get(points.partition_point(point => point.frame < frame))
+  if point.frame != frame { return none }
+  Note { pitch: pitch.nearest(sound.peak_at(point).hz), partial, point }
+}
+
 // Returns a note for each partial that has a peak in this frame, the loudest first.
-pub fn sounding_notes(sound: Analysis, frame: Size) -> List<Note> {
+fn sounding_notes(sound: Analysis, frame: Size) -> List<Note> {
   claim every note in result { is_sounding(sound, frame, note) }
   claim every partial in sound.partials {
     every point in partial.points {
@@ -109,11 +117,8 @@ pub fn sounding_notes(sound: Analysis, frame: Size) -> List<Note> {
   }
 
   var notes = List<Note>()
-  for at, partial in sound.partials {
-    next = partial.points.partition_point(point => point.frame < frame)
-    if partial.points.get(next) is some(point) and point.frame == frame {
-      notes.push(Note { pitch: pitch.nearest(sound.peak_at(point).hz), partial: at, point })
-    }
+  for partial in 0..sound.partials.size {
+    if note_in(sound, partial, frame) is some(note) { notes.push(note) }
   }
 
   notes.sort_by(note => -sound.peak_at(note.point).power)

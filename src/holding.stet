@@ -43,10 +43,12 @@ fn carry_over(sound: Analysis, note: Note, before: [Note?]) -> Note {
 }
 
 // `before` is what each player had in the step before, and is empty for the first step.
+// `sounding` is the partials that have a peak in the frame.
 pub fn chord_after(
   sound: Analysis,
   before: [Note?],
   frame: Size,
+  sounding: [Size],
   ensemble: [Instrument],
   hold: Hold,
 ) -> Chord {
@@ -58,11 +60,15 @@ pub fn chord_after(
   }
 
   gain = 10.0.pow(hold / 10.0)
-  var candidates = chords.sounding_notes(sound, frame).map(note => carry_over(sound, note, before))
+  var candidates = sounding.map(partial => {
+    note = chords.note_in(sound, partial, frame) else panic("these partials are sounding")
+    carry_over(sound, note, before)
+  })
 
-  // They come loudest first, which still orders the bound notes if a huge gain overflows.
+  // The power alone still orders the bound notes if a huge gain overflows.
   candidates.sort_by(note => {
-    -sound.peak_at(note.point).power * if note.bound_to is none { 1.0 } else { gain }
+    power = sound.peak_at(note.point).power
+    (if note.bound_to is none { -power } else { -power * gain }, -power)
   })
 
   Chord { frame, parts: chords.orchestrate(candidates, ensemble) }

@@ -16,7 +16,8 @@ fn had(name: Str, partial: Size) -> Note? {
 
 // Gives each player's note and its partial, or a dash.
 fn played(analyzed: Analysis, before: [Note?], ensemble: Str, hold: Hold = 6.0) -> Text {
-  chord = chord_after(analyzed, before, 5, instruments.parse_ensemble(ensemble), hold)
+  sounding = analyzed.partials_by_frame()[5]
+  chord = chord_after(analyzed, before, 5, sounding, instruments.parse_ensemble(ensemble), hold)
   chord.parts
     .map(part => part.map(note => "{pitch.name(note.pitch)}/{note.partial}") else "-")
     .join(" ")
@@ -108,10 +109,11 @@ test "each step of noise is the model's best, and is voiced as well" (seed: Int,
   analyzed = analysis.analyze(noise(100ms, seed), Settings { window: 40ms, min_length: 0s })
   ensemble = ranges.map(((a, b)) => Instrument { name: "x", lowest: min(a, b), highest: max(a, b) })
   hold = each(0.0, 6.0)
+  sounding = analyzed.partials_by_frame()
   var before = List<Note?>()
   for frame in 0..analyzed.frames.size by 2 {
     wanted = wishes(analyzed, before, frame, hold)
-    before = chord_after(analyzed, before, frame, ensemble, hold).parts
+    before = chord_after(analyzed, before, frame, sounding[frame], ensemble, hold).parts
     var weight = 0.0, distance = 0
     for player, part in before {
       note = part else continue

@@ -19,9 +19,11 @@ fn choose_chords(
   ensemble: [Instrument],
   hold: Hold,
 ) -> List<Chord> {
+  // Searching all the partials at each step would take quadratic time on a long, noisy recording.
+  sounding = sound.partials_by_frame()
   var chosen = List<Chord>(), before = List<Note?>()
   for step in timeline {
-    chord = holding.chord_after(sound, before, step.frame, ensemble, hold)
+    chord = holding.chord_after(sound, before, step.frame, sounding[step.frame], ensemble, hold)
     before = chord.parts
     chosen.push(chord)
   }
