@@ -32,16 +32,17 @@ fn attributes(instrument: Instrument) -> Text {
   is_low = instrument.lowest + instrument.highest < 2 * pitch.middle_c
   clef = if is_low { "<sign>F</sign><line>4</line>" } else { "<sign>G</sign><line>2</line>" }
   time = "<time><beats>{beats_per_bar}</beats><beat-type>4</beat-type></time>"
-  "<attributes><divisions>1</divisions><key><fifths>0</fifths></key>{time}<clef>{clef}</clef></attributes>"
+  key = "<key><fifths>0</fifths></key>"
+  "<attributes><divisions>1</divisions>{key}{time}<clef>{clef}</clef></attributes>"
 }
 
 // The mark is rounded for the reader, and the tempo that's played isn't.
 fn tempo(step: Duration) -> Text {
   per_minute = 60_000_000.0 / F64(step.micros())
   shown = "<per-minute>{per_minute.round_to(3).without_exponent()}</per-minute>"
-  mark =
-    "<direction-type><metronome><beat-unit>quarter</beat-unit>{shown}</metronome></direction-type>"
-  "<direction placement=\"above\">{mark}<sound tempo=\"{per_minute.without_exponent()}\"/></direction>"
+  mark = "<metronome><beat-unit>quarter</beat-unit>{shown}</metronome>"
+  played = "<sound tempo=\"{per_minute.without_exponent()}\"/>"
+  "<direction placement=\"above\"><direction-type>{mark}</direction-type>{played}</direction>"
 }
 
 fn dynamic_mark(note: Written) -> Text {
