@@ -200,6 +200,8 @@ pub fn Analysis.frame_at(self, moment: Length) -> Size? {
 
 // Returns whether a length of time is at least this many hops.
 pub fn Analysis.spans_hops(self, length: Length, hops: u8) -> Bool {
+  claim result == fits_in(hops * @framing.hop, @rate, length)
+
   samples_in(length, @rate) >= i128(hops) * @framing.hop
 }
 

@@ -13,16 +13,34 @@ pub data Written { pitch: Pitch, dynamic: Dynamic, is_held: Bool }
 // `cells` has an item for each player, in the ensemble's order, which is none for a rest.
 pub data Row { start: Duration, chord: Chord, cells: List<Written?> }
 
+// Says that every note is in range and in tune with a partial in the step's frame, and that nothing
+// is doubled.
+spec fn is_valid(sound: Analysis, step: Step, ensemble: [Instrument], chord: Chord) -> Bool {
+  is_playable(chord.parts, ensemble)
+    and doubles_no_partial(chord.parts)
+    and doubles_no_pitch(chord.parts)
+    and every part in chord.parts {
+      if part is some(note) { is_in_tune(sound, step.frame, note) }
+    }
+}
+
 fn choose_chords(
   sound: Analysis,
   timeline: [Step],
   ensemble: [Instrument],
   hold: Hold,
 ) -> List<Chord> {
+  claim result.size == timeline.size
+  claim every at, chord in result { is_valid(sound, timeline[at], ensemble, chord) }
+  claim every at in 1..result.size { keeps_players(result[at - 1].parts, result[at].parts) }
+
   // Searching all the partials at each step would take quadratic time on a long, noisy recording.
   sounding = sound.partials_by_frame()
   var chosen = List<Chord>(), before = List<Note?>()
-  for step in timeline {
+  for at, step in timeline {
+    invariant chosen.size == at and doubles_no_partial(before)
+    invariant if at > 0 { before == chosen[at - 1].parts }
+
     chord = holding.chord_after(sound, before, step.frame, sounding[step.frame], ensemble, hold)
     before = chord.parts
     chosen.push(chord)
@@ -53,19 +71,24 @@ fn highest_level(sound: Analysis, timeline: [Step], played: [Chord]) -> F64 {
 // Returns a row for each step.
 pub fn arrange(sound: Analysis, timeline: [Step], ensemble: [Instrument], hold: Hold) -> List<Row> {
   claim result.size == timeline.size
-  claim every row in result { is_playable(row.chord.parts, ensemble) }
-  claim every row in result {
-    doubles_no_partial(row.chord.parts) and doubles_no_pitch(row.chord.parts)
-  }
-
-  claim every at, row in result {
-    every part in row.chord.parts {
-      if part is some(note) { is_in_tune(sound, timeline[at].frame, note) }
-    }
-  }
-
+  claim every at, row in result { is_valid(sound, timeline[at], ensemble, row.chord) }
   claim every at in 1..result.size {
     keeps_players(result[at - 1].chord.parts, result[at].chord.parts)
+  }
+
+  // The cells are those notes, and one is held just if its player had that partial at that pitch.
+  claim every at, row in result {
+    row.cells.size == ensemble.size and every player, cell in row.cells {
+      part = row.chord.parts[player]
+      cell?.pitch == part?.pitch
+        and if cell is some(written) {
+          written.is_held
+            == (at > 0
+              and result[at - 1].chord.parts[player] is some(earlier)
+              and part?.partial == earlier.partial
+              and written.pitch == earlier.pitch)
+        }
+    }
   }
 
   played = choose_chords(sound, timeline, ensemble, hold)

@@ -27,6 +27,25 @@ fn step_at(sound: Analysis, start: Length, length: Length) -> Step {
 
 // Returns the whole steps that end by `timing.to`.
 pub fn cut(sound: Analysis, timing: Timing) -> List<Step> {
+  spec from = timing.from.micros()
+  spec length = timing.step.micros()
+  spec end = timing.to else sound.length()
+
+  // Nothing else is refused.
+  claim succeeds
+    == (not sound.has_ended_by(end)
+      and sound.spans_hops(timing.step, 2)
+      and from + length <= end.micros())
+
+  // The steps follow one another from the start, and there's no room for another.
+  claim if succeeds {
+    every at, step in result { step.start.micros() == from + length * at }
+  }
+
+  claim if succeeds {
+    from + length * result.size <= end.micros() < from + length * (result.size + 1)
+  }
+
   to = timing.to else sound.length()
   if sound.frame_at(to) is none { fail Problem.past_end(to) }
   if not sound.spans_hops(timing.step, 2) { fail Problem.short_step }
