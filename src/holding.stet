@@ -59,6 +59,23 @@ pub fn chord_after(
     if part is some(note) { is_in_tune(sound, frame, note) }
   }
 
+  // A partial that goes on keeps its written pitch for as long as it's within 50 cents of it.
+  claim if doubles_no_partial(before) {
+    every part in result.parts {
+      every earlier in before {
+        if part is some(note) and earlier is some(written) and written.partial == note.partial {
+          hz = sound.frames[frame].peaks[note.point.peak].hz
+          note.pitch
+            == if pitch.is_within_50_cents(hz, written.pitch) {
+              written.pitch
+            } else {
+              pitch.nearest(hz)
+            }
+        }
+      }
+    }
+  }
+
   gain = 10.0.pow(hold / 10.0)
   var candidates = sounding.map(partial => {
     note = chords.note_in(sound, partial, frame) else panic("these partials are sounding")

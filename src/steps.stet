@@ -46,6 +46,11 @@ pub fn cut(sound: Analysis, timing: Timing) -> List<Step> {
     from + length * result.size <= end.micros() < from + length * (result.size + 1)
   }
 
+  // Each is heard in the frame that a chord at its middle would be.
+  claim if succeeds and length % 2 == 0 {
+    every step in result { step.frame == sound.frame_at(step.start + timing.step / 2) }
+  }
+
   to = timing.to else sound.length()
   if sound.frame_at(to) is none { fail Problem.past_end(to) }
   if not sound.spans_hops(timing.step, 2) { fail Problem.short_step }
