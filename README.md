@@ -47,9 +47,36 @@ Notes are at sounding pitch, with A4 at 440 Hz and middle C as C4. A `+` raises 
 tone, so the scale runs C4, C+4, C#4, C#+4, D4. `cents` is how far the partial lies above that note,
 and a full-scale sine is 0 dB.
 
+## Score a passage
+
+`passage` scores a whole stretch in equal steps, and leaves a ringing partial with its player:
+
+    $ tmp/overtones passage tmp/bell.wav --ensemble flute,clarinet,violin,cello --to 2s
+    time s  flute   clarinet  violin   cello  captures
+     0.000  C5 ff   C4 ff     D#4 ff   C3 f      89.9%
+     0.500  ~C5 f   ~C4 f     ~D#4 ff  ~C3 f     97.3%
+     1.000  ~C5 mf  ~C4 f     ~D#4 f   ~C3 f     99.0%
+     1.500  ~C5 mp  ~C4 f     ~D#4 f   ~C3 f     99.5%
+
+A `~` marks a held note. A partial keeps its written pitch while it's within 50 cents of it. The
+loudest 6 dB that are played are ff, and each further 6 dB is the next dynamic, down to ppp.
+
+| Option | Default | What it sets |
+|-|-|-|
+| `--from` | 0s | Where the first step starts |
+| `--to` | the recording's end | When the last whole step has to end by |
+| `--step` | 500ms | The length of a step, which is at least two hops |
+| `--hold` | 6 | How many dB louder a partial counts, when notes are chosen, if it was played in the step before |
+| `--musicxml` | | Prints a score in place of the table |
+
+The score is at sounding pitch, with a quarter note for each step. Open it in a notation program:
+
+    tmp/overtones passage tmp/bell.wav --ensemble flute,cello --musicxml > tmp/bell.musicxml
+
 ## Settings
 
-`partials`, `follow` and `chords` all take these. Ranks agree between runs with the same settings.
+`partials`, `follow`, `chords` and `passage` all take these. Ranks agree between runs with the same
+settings.
 
 | Option | Default | What it sets |
 |-|-|-|
@@ -91,16 +118,27 @@ Proved, for any recording, settings and ensemble, of every run that finishes:
   moment's sample. Each of its notes comes from a partial that has a peak in that frame. Which samples
   a frame holds is only tested, and near an end they aren't centered on its time. Rounding a peak to a
   quarter tone is only tested too.
+- A passage has all the whole steps that fit. Its times are refused only if `--to` is past the end,
+  the step is under two hops or no step fits. A step is heard in the frame that a chord at its middle
+  would be, which is proved for steps of an even number of microseconds.
+- Each note of a passage comes from a partial that has a peak in its step's frame, and is either that
+  peak's nearest quarter tone or within 50 cents of it. A partial that's played again in the next step
+  keeps its written pitch if it's within 50 cents, and a note is held just if its player had that
+  partial at that pitch in the step before. Measuring the cents is only tested.
+- A part's notes and rests fill whole bars, and on every beat they have the pitch, hold, rest and
+  dynamic of the cell that the table is printed from. Writing them as MusicXML, and where dynamics are
+  marked, is only tested.
 
 Checked on every call, since they rest on a library that assigns notes to instruments. It's proved
-that no chord which breaks one gets past the checks:
+that no chord which breaks one gets past the checks. The first two also hold for each step:
 - Each instrument has a rest or one note, which is within its range.
 - No partial and no pitch is given to two instruments.
 - No instrument rests, or plays a quieter partial, while a pitch that's sounding within its range
   goes unplayed. So a chord is all rests only if nobody can reach any partial.
+- In a passage, a partial never passes from one player to another between one step and the next.
 
-A note that would be out of range is left out. One that's given out twice or passed over would stop
-the program, and only tests show that this doesn't happen.
+A note that would be out of range or with the wrong player is left out. One that's given out twice or
+passed over would stop the program, and only tests show that this doesn't happen.
 
 Only tested:
 - Reading the command line, ranges and WAV files, and the standard instruments' ranges.
@@ -112,4 +150,9 @@ Only tested:
 - Which peak continues which partial, and the limit on glides (against a plain model).
 - That no playable chord captures more, and that no voicing is nearer the middles of the ranges
   (against trying them all), and that a share is never above 100%.
+- Which partials a step plays, and who gets the new ones (against trying them all). The proofs alone
+  would allow a passage of rests.
+- The levels and dynamics of a passage's notes.
+- That the score and the table agree, by reading the score back with an XML parser. It hasn't been
+  checked against the MusicXML schema, or opened in a notation program.
 - All that's printed.
