@@ -1,10 +1,10 @@
 # Notes
 
 ## Open questions about the spec
-- **In a passage, may the quieter of two partials that want one pitch be played if the louder can't
-  be?** Here it may not, since in a chord only the louder is played. This can happen when the louder
-  is bound to a player who's busy or can't reach the pitch. The pitch then goes unplayed for that
-  step, after which the louder is free. The alternative is to give the quieter to another player.
+- **Should `--min-steps` hold a note whose own partial has stopped, or glided more than 50 cents
+  away?** Here it doesn't, since rule 4 outranks it: the note ends early, and its player is free in
+  that step. So a score can still have notes of under N steps. The alternative is to relax rule 4, and
+  write a pitch that's no longer in the sound.
 
 ## Rules that must always hold
 1. A peak belongs to at most one partial.
@@ -18,6 +18,8 @@
 7. A chord or a step never claims more of the sound than there is.
 8. A partial never passes from one player to another between one step and the next.
 9. A passage's score and its table have the same notes, holds, rests and dynamics.
+10. A louder partial never ends a note before it has lasted `--min-steps` steps.
+11. `--min-steps 1`, the default, has no effect on any result.
 
 ## Other rules
 - The samples arrive as an uncompressed WAV file. Its header may give the data's size as 0xFFFFFFFF,
@@ -66,6 +68,13 @@
   a contest for one pitch, but not in a dynamic or a share. While it's within 50 cents of its written
   pitch it wants only that pitch, and is held if it's played. Otherwise it wants its nearest.
 - Every other note is new, even if it repeats a pitch. A partial that's unplayed for one step is free.
+- Of two partials that want one pitch, the loser isn't played, even if the winner can't be.
+- Each new note has its own count of steps, which includes its first. Until it has lasted
+  `--min-steps`, it keeps its player and wins its pitch, whatever `--hold` is, and the other notes are
+  chosen and voiced around it.
+- A note is shorter than that only if the passage ends, or its partial has no peak within 50 cents of
+  it in a step's frame. A partial that has glided away competes for its new pitch with only `--hold` to
+  help it, and starts a new count if it's played.
 - A note's level is the mean power of its partial's peaks in the frames whose times lie in the step,
   its end excluded. A frame in which the partial has no peak doesn't lower the mean.
 - Less than 6 dB below the highest level that's played is ff. Each further 6 dB gives f, mf, mp, p and
