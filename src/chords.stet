@@ -8,7 +8,8 @@ import ./tracking { Point }
 
 // `partial` is a position in the analysis's partials, and `point` is its peak in the chord's frame.
 // If only one player may have the note, `bound_to` is that player's position in the ensemble.
-pub data Note { pitch: Pitch, partial: Size, point: Point, bound_to: Size? = none }
+// In a passage, `age` is how many steps the note has lasted, including this one.
+pub data Note { pitch: Pitch, partial: Size, point: Point, bound_to: Size? = none, age: Int = 1 }
 
 // `parts` has an item for each instrument, in the ensemble's order, which is none if it rests.
 pub data Chord { frame: Size, parts: List<Note?> }

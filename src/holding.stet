@@ -26,16 +26,14 @@ pub spec fn keeps_players(before: [Note?], after: [Note?]) -> Bool {
 }
 
 // If the note's partial was played in the step before, this binds it to that player, and keeps its
-// written pitch while that's near enough.
+// written pitch while that's near enough. At that pitch it's the same note, a step older.
 fn carry_over(sound: Analysis, note: Note, before: [Note?]) -> Note {
   for player, part in before {
     if part is some(written) and written.partial == note.partial {
       is_near = pitch.is_within_50_cents(sound.peak_at(note.point).hz, written.pitch)
-      return Note {
-        ..note,
-        pitch: if is_near { written.pitch } else { note.pitch },
-        bound_to: player,
-      }
+      wanted = if is_near { written.pitch } else { note.pitch }
+      age = if wanted == written.pitch { written.age + 1 } else { 1 }
+      return Note { ..note, pitch: wanted, bound_to: player, age }
     }
   }
 
@@ -51,6 +49,7 @@ pub fn chord_after(
   sounding: [Size],
   ensemble: [Instrument],
   hold: Hold,
+  min_steps: Int,
 ) -> Chord {
   claim result.frame == frame and is_playable(result.parts, ensemble)
   claim doubles_no_partial(result.parts) and doubles_no_pitch(result.parts)
@@ -82,10 +81,12 @@ pub fn chord_after(
     carry_over(sound, note, before)
   })
 
+  // A note that's too young to end comes first, so it gets both its player and its pitch.
   // The power alone still orders the bound notes if a huge gain overflows.
   candidates.sort_by(note => {
     power = sound.peak_at(note.point).power
-    (if note.bound_to is none { -power } else { -power * gain }, -power)
+    must_go_on = 1 < note.age <= min_steps
+    (not must_go_on, if note.bound_to is none { -power } else { -power * gain }, -power)
   })
 
   Chord { frame, parts: chords.orchestrate(candidates, ensemble) }

@@ -17,7 +17,7 @@ fn had(name: Str, partial: Size) -> Note? {
 // Gives each player's note and its partial, or a dash.
 fn played(analyzed: Analysis, before: [Note?], ensemble: Str, hold: Hold = 6.0) -> Text {
   sounding = analyzed.partials_by_frame()[5]
-  chord = chord_after(analyzed, before, 5, sounding, instruments.parse_ensemble(ensemble), hold)
+  chord = chord_after(analyzed, before, 5, sounding, instruments.parse_ensemble(ensemble), hold, 1)
   chord.parts
     .map(part => part.map(note => "{pitch.name(note.pitch)}/{note.partial}") else "-")
     .join(" ")
@@ -113,7 +113,7 @@ test "each step of noise is the model's best, and is voiced as well" (seed: Int,
   var before = List<Note?>()
   for frame in 0..analyzed.frames.size by 2 {
     wanted = wishes(analyzed, before, frame, hold)
-    before = chord_after(analyzed, before, frame, sounding[frame], ensemble, hold).parts
+    before = chord_after(analyzed, before, frame, sounding[frame], ensemble, hold, 1).parts
     var weight = 0.0, distance = 0
     for player, part in before {
       note = part else continue

@@ -35,9 +35,10 @@ data Scoring {
 }
 
 data Arranging {
-  ensemble: Text,    // the players, such as flute,violin,violin,saw=C4:C7
-  hold: Hold = 6.0,  // how much louder a partial counts if it was played in the step before
-  musicxml: Bool,    // print a MusicXML score in place of the table
+  ensemble: Text,        // the players, such as flute,violin,violin,saw=C4:C7
+  hold: Hold = 6.0,      // how much louder a partial counts if it was played in the step before
+  min_steps: Count = 1,  // how many steps a note lasts before a louder partial may end it
+  musicxml: Bool,        // print a MusicXML score in place of the table
 }
 
 Command is cli.Cli
@@ -99,7 +100,7 @@ fn arrange(file: cli.FileOrDash, arranging: Arranging, timing: Timing, settings:
     fail Refusal { message }
   }
 
-  rows = passage.arrange(sound, timeline, ensemble, arranging.hold)
+  rows = passage.arrange(sound, timeline, ensemble, arranging.hold, arranging.min_steps)
   if arranging.musicxml { return musicxml.score(rows, ensemble, timing.step) }
   report.passage(sound, rows, ensemble)
 }

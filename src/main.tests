@@ -339,3 +339,120 @@ test "--musicxml prints a score in place of the table" with scenarios {
     expect xml.contains(`<sound tempo="240"/>`) and xml.count("<measure ") == 2
   })
 }
+
+test "a note may last one step, by default or with --min-steps 1" with scenarios {
+  command = "passage trade.wav --ensemble violin --step 250ms --floor 30"
+  option = each("", "--min-steps 1")
+  with_recordings(() => {
+    expect run_command("{command} {option}") == printed("""
+      time s  violin  captures
+       0.000  A4 ff      91.6%
+       0.250  E5 ff      89.6%
+       0.500  A4 ff      91.8%
+       0.750  E5 ff      89.6%
+       1.000  ~E5 ff     89.5%
+       1.250  A4 ff      91.6%
+       1.500  ~A4 ff     91.7%
+       1.750  ~A4 ff     91.7%
+       2.000  E5 ff      89.6%
+       2.250  A4 ff      91.6%
+       2.500  ~A4 ff     91.7%
+       2.750  E5 ff      89.5%
+      """)
+  })
+}
+
+test "each new note lasts for --min-steps, and may give way after that" with scenarios {
+  command = "passage trade.wav --ensemble violin --step 250ms --floor 30"
+  with_recordings(() => {
+    expect run_command("{command} --min-steps 2") == printed("""
+      time s  violin  captures
+       0.000  A4 ff      91.6%
+       0.250  ~A4 f      10.4%
+       0.500  ~A4 ff     91.8%
+       0.750  E5 ff      89.6%
+       1.000  ~E5 ff     89.5%
+       1.250  A4 ff      91.6%
+       1.500  ~A4 ff     91.7%
+       1.750  ~A4 ff     91.7%
+       2.000  E5 ff      89.6%
+       2.250  ~E5 f       8.4%
+       2.500  A4 ff      91.7%
+       2.750  ~A4 f      10.5%
+      """)
+    expect run_command("{command} --min-steps 3 --hold 0") == printed("""
+      time s  violin  captures
+       0.000  A4 ff      91.6%
+       0.250  ~A4 f      10.4%
+       0.500  ~A4 ff     91.8%
+       0.750  E5 ff      89.6%
+       1.000  ~E5 ff     89.5%
+       1.250  ~E5 f       8.3%
+       1.500  A4 ff      91.7%
+       1.750  ~A4 ff     91.7%
+       2.000  ~A4 f      10.4%
+       2.250  ~A4 ff     91.6%
+       2.500  ~A4 ff     91.7%
+       2.750  E5 ff      89.5%
+      """)
+  })
+}
+
+test "each player's note has its own count of steps" with scenarios {
+  command = "passage duet.wav --ensemble flute,clarinet --step 250ms --floor 30"
+  with_recordings(() => {
+    expect run_command("{command} --min-steps 3") == printed("""
+      time s  flute   clarinet  captures
+       0.000  rest    C5 f         99.8%
+       0.250  rest    ~C5 f        58.4%
+       0.500  G5 ff   ~C5 f        62.5%
+       0.750  ~G5 ff  E+4 ff       92.7%
+       1.000  ~G5 ff  ~E+4 ff      92.7%
+       1.250  ~G5 ff  ~E+4 ff      92.6%
+      """)
+  })
+}
+
+test "a young note wins its pitch against a louder partial" with scenarios {
+  command = "passage one_pitch.wav --ensemble flute,violin --window 200ms --floor 30"
+  with_recordings(() => {
+    expect run_command("{command} --min-steps 3") == printed("""
+      time s  flute   violin  captures
+       0.000  B5 ff   rest       99.9%
+       0.500  ~B5 ff  rest       33.2%
+       1.000  ~B5 ff  rest       10.0%
+      """)
+  })
+}
+
+test "--min-steps may be more than the passage has steps" with scenarios {
+  command = "passage takeover.wav --ensemble violin --floor 40"
+  with_recordings(() => {
+    expect run_command("{command} --min-steps 100") == printed("""
+      time s  violin  captures
+       0.000  A4 ff      82.8%
+       0.500  ~A4 ff     32.2%
+       1.000  ~A4 ff      8.4%
+      """)
+  })
+}
+
+test "--min-steps has to be a whole number, and at least 1" with scenarios {
+  (count, message) = each(
+    ("0", "--min-steps: has to be at least 1"),
+    ("-1", "--min-steps: has to be at least 1"),
+    ("1.5", "--min-steps has to be an integer"),
+    ("2s", "--min-steps has to be an integer"),
+  )
+
+  with_recordings(() => {
+    expect run_command("passage entry.wav --ensemble flute --min-steps {count}")
+      == refused("{message} (see --help)")
+  })
+}
+
+test "the help for passage gives --min-steps" with scenarios {
+  with_tool(() => {
+    expect run_command("passage --help").stdout.contains("--min-steps N")
+  })
+}

@@ -29,6 +29,7 @@ fn choose_chords(
   timeline: [Step],
   ensemble: [Instrument],
   hold: Hold,
+  min_steps: Int,
 ) -> List<Chord> {
   claim result.size == timeline.size
   claim every at, chord in result { is_valid(sound, timeline[at], ensemble, chord) }
@@ -41,7 +42,8 @@ fn choose_chords(
     invariant chosen.size == at and doubles_no_partial(before)
     invariant if at > 0 { before == chosen[at - 1].parts }
 
-    chord = holding.chord_after(sound, before, step.frame, sounding[step.frame], ensemble, hold)
+    frame = step.frame
+    chord = holding.chord_after(sound, before, frame, sounding[frame], ensemble, hold, min_steps)
     before = chord.parts
     chosen.push(chord)
   }
@@ -69,7 +71,13 @@ fn highest_level(sound: Analysis, timeline: [Step], played: [Chord]) -> F64 {
 }
 
 // Returns a row for each step.
-pub fn arrange(sound: Analysis, timeline: [Step], ensemble: [Instrument], hold: Hold) -> List<Row> {
+pub fn arrange(
+  sound: Analysis,
+  timeline: [Step],
+  ensemble: [Instrument],
+  hold: Hold,
+  min_steps: Int,
+) -> List<Row> {
   claim result.size == timeline.size
   claim every at, row in result { is_valid(sound, timeline[at], ensemble, row.chord) }
   claim every at in 1..result.size {
@@ -91,7 +99,7 @@ pub fn arrange(sound: Analysis, timeline: [Step], ensemble: [Instrument], hold: 
     }
   }
 
-  played = choose_chords(sound, timeline, ensemble, hold)
+  played = choose_chords(sound, timeline, ensemble, hold, min_steps)
   highest = highest_level(sound, timeline, played)
   List.filled_by(timeline.size, at => {
     cells = List.filled_by(ensemble.size, player => {

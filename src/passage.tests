@@ -11,7 +11,7 @@ fn spelled(cell: Written?) -> Text {
 fn scored(recording: Recording, ensemble: Str, timing: Timing = Timing {}) -> List<Text> {
   analyzed = analysis.analyze(recording, Settings {})
   players = instruments.parse_ensemble(ensemble)
-  arrange(analyzed, steps.cut(analyzed, timing), players, 6.0)
+  arrange(analyzed, steps.cut(analyzed, timing), players, 6.0, 1)
     .map(row => row.cells.map(spelled).join(", "))
 }
 
