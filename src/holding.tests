@@ -10,14 +10,21 @@ fn steady(tones: [(F64, F64)]) -> Analysis {
   analysis.analyze(recording, Settings {})
 }
 
-fn had(name: Str, partial: Size) -> Note? {
-  Note { pitch: try pitch.parse(name), partial, point: Point { frame: 0, peak: 0 } }
+fn had(name: Str, partial: Size, age: Int = 1) -> Note? {
+  Note { pitch: try pitch.parse(name), partial, point: Point { frame: 0, peak: 0 }, age }
 }
 
 // Gives each player's note and its partial, or a dash.
-fn played(analyzed: Analysis, before: [Note?], ensemble: Str, hold: Hold = 6.0) -> Text {
+fn played(
+  analyzed: Analysis,
+  before: [Note?],
+  ensemble: Str,
+  hold: Hold = 6.0,
+  min_steps: Int = 1,
+) -> Text {
   sounding = analyzed.partials_by_frame()[5]
-  chord = chord_after(analyzed, before, 5, sounding, instruments.parse_ensemble(ensemble), hold, 1)
+  players = instruments.parse_ensemble(ensemble)
+  chord = chord_after(analyzed, before, 5, sounding, players, hold, min_steps)
   chord.parts
     .map(part => part.map(note => "{pitch.name(note.pitch)}/{note.partial}") else "-")
     .join(" ")
@@ -55,6 +62,28 @@ test "the hold settles a contest for one pitch, and the loser takes no other" {
   expect played(analyzed, [had("A7", 1), none], ensemble, 6.1) == "A7/1 -"
   expect played(analyzed, [had("A7", 1), none], ensemble, 6.0) == "- A7/0"
   expect played(analyzed, [had("A7", 1), had("A7", 0)], ensemble, F64.infinity()) == "- A7/0"
+}
+
+// The tones are 46 dB apart.
+test "a young note keeps its player, however loud another partial is" {
+  analyzed = steady([(660.0, 0.8), (440.0, 0.004)])
+  expect played(analyzed, [had("A4", 1, age: each(1, 2))], "violin", 0.0, min_steps: 3) == "A4/1"
+  expect played(analyzed, [had("A4", 1, age: each(3, 4))], "violin", 0.0, min_steps: 3) == "E5/0"
+}
+
+// The louder tone was written as G7, and has glided to A7.
+test "a young note wins its pitch from another player's partial, whatever the hold is" {
+  analyzed = steady([(3500.0, 0.4), (3600.0, 0.2)])
+  before = [had("A7", 1), had("G7", 0)]
+  hold = each(0.0, 6.0, F64.infinity())
+  expect played(analyzed, before, "piccolo,piccolo", hold, min_steps: 2) == "A7/1 -"
+  expect played(analyzed, before, "piccolo,piccolo", hold, min_steps: 1) == "- A7/0"
+}
+
+test "the loser of a pitch isn't played, even if the winner can't be" {
+  analyzed = steady([(3490.0, 0.4), (3550.0, 0.2)])
+  expect played(analyzed, [had("G7", 0), none], "glass=G7:G7,piccolo", min_steps: each(1, 2))
+    == "- -"
 }
 
 // The rest of this file is a plain model, written from the rules and not from the code.

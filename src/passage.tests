@@ -8,10 +8,15 @@ fn spelled(cell: Written?) -> Text {
   "{if note.is_held { "~" } else { "" }}{pitch.name(note.pitch)} {note.dynamic}"
 }
 
-fn scored(recording: Recording, ensemble: Str, timing: Timing = Timing {}) -> List<Text> {
+fn scored(
+  recording: Recording,
+  ensemble: Str,
+  timing: Timing = Timing {},
+  min_steps: Int = 1,
+) -> List<Text> {
   analyzed = analysis.analyze(recording, Settings {})
   players = instruments.parse_ensemble(ensemble)
-  arrange(analyzed, steps.cut(analyzed, timing), players, 6.0, 1)
+  arrange(analyzed, steps.cut(analyzed, timing), players, 6.0, min_steps)
     .map(row => row.cells.map(spelled).join(", "))
 }
 
@@ -38,4 +43,28 @@ test "dynamics are measured from the highest level that's played in the passage"
 
 test "silence is all rests" {
   expect scored(sound(1s, _ => 0.0), "flute,tuba") == ["-, -", "-, -"]
+}
+
+test "a young note ends when its partial stops, and its player is free at once" {
+  recording = sound(1500ms, time => sine(if time < 0.5 { 440.0 } else { 660.0 }, time))
+  expect scored(recording, "flute", min_steps: 3) == ["A4 ff", "E5 ff", "~E5 ff"]
+}
+
+// The lower tone rises by 20 cents in each step. The E5 is 14 dB louder.
+fn glide_under_e5(entry: F64) -> Recording {
+  growth = 2.0.ln() * 40.0 / 1200.0
+  sound(3500ms, time => {
+    late = if time >= entry { 0.5 * sine(660.0, time) } else { 0.0 }
+    0.1 * sine(440.0, (growth * (time - 0.25)).exp() / growth) + late
+  })
+}
+
+test "a young note ends when its partial glides away, and the new pitch has to compete" {
+  expect scored(glide_under_e5(0.5), "flute", min_steps: each(4, Int.max_value()))
+    == ["A4 mf", "~A4 mf", "~A4 mf", "E5 ff", "~E5 ff", "~E5 ff", "~E5 ff"]
+}
+
+test "a partial that's played at a new pitch starts a new count" {
+  expect scored(glide_under_e5(2.0), "flute", min_steps: 2)
+    == ["A4 mf", "~A4 mf", "~A4 mf", "A+4 mf", "~A+4 mf", "E5 ff", "~E5 ff"]
 }
