@@ -87,9 +87,14 @@ test "the loser of a pitch isn't played, even if the winner can't be" {
 }
 
 // The rest of this file is a plain model, written from the rules and not from the code.
-type Wish { partial: Int, pitch: Pitch, weight: F64, player: Int? }
+type Wish { partial: Int, pitch: Pitch, weight: F64, player: Int?, is_owed: Bool = false }
 
-fn wishes(analyzed: Analysis, before: [Note?], frame: Int, hold: F64) -> List<Wish> {
+fn Wish.beats(self, other: Wish) -> Bool {
+  @pitch == other.pitch and not other.is_owed and (@is_owed or @weight > other.weight)
+}
+
+// `owed` is how many more steps each player has to hold their note for.
+fn wishes(analyzed: Analysis, before: [Note?], owed: [Int], frame: Int, hold: F64) -> List<Wish> {
   var all = List<Wish>()
   for at, partial in analyzed.partials {
     peak = analyzed.peak_at(partial.points.first_where(point => point.frame == frame) else continue)
@@ -99,20 +104,28 @@ fn wishes(analyzed: Analysis, before: [Note?], frame: Int, hold: F64) -> List<Wi
         wish.player = player
         wish.weight *= 10.0.pow(hold / 10.0)
         written_hz = 440.0 * 2.0.pow(F64(note.pitch - 138) / 24.0)
-        if (1200.0 * (peak.hz / written_hz).log2()).abs() <= 50.0 { wish.pitch = note.pitch }
+        if (1200.0 * (peak.hz / written_hz).log2()).abs() <= 50.0 {
+          wish.pitch = note.pitch
+          wish.is_owed = owed[player] > 0
+        }
       }
     }
 
     all.push(wish)
   }
 
-  all.filter(wish => not all.any(other => other.pitch == wish.pitch and other.weight > wish.weight))
+  all.filter(wish => not all.any(other => other.beats(wish)))
 }
 
 // Tries every way of giving the players from `player` on a rest or a wish. Returns the most weight
 // that they can play, and the least distance from the middles of their ranges that goes with it.
 fn best(left: [Wish], ensemble: [Instrument], player: Int) -> (F64, Int) {
   instrument = ensemble.get(player) else return (0.0, 0)
+  if left.first_where(wish => wish.is_owed and wish.player == player) is some(held) {
+    rest = best(left, ensemble, player + 1)
+    return (rest.0 + held.weight, rest.1 + off_middle(instrument, held.pitch))
+  }
+
   var (most, least) = best(left, ensemble, player + 1)
   for wish in left {
     if not instrument.can_play(wish.pitch) or (wish.player else player) != player { continue }
@@ -137,22 +150,25 @@ type Ranges = List<(High, High)> where it.size <= 4
 test "each step of noise is the model's best, and is voiced as well" (seed: Int, ranges: Ranges) {
   analyzed = analysis.analyze(noise(100ms, seed), Settings { window: 40ms, min_length: 0s })
   ensemble = ranges.map(((a, b)) => Instrument { name: "x", lowest: min(a, b), highest: max(a, b) })
-  hold = each(0.0, 6.0)
+  (hold, min_steps) = (each(0.0, 6.0), each(1, 3))
   sounding = analyzed.partials_by_frame()
-  var before = List<Note?>()
+  var before = List<Note?>(), owed = List.filled(ensemble.size, 0)
   for frame in 0..analyzed.frames.size by 2 {
-    wanted = wishes(analyzed, before, frame, hold)
-    before = chord_after(analyzed, before, frame, sounding[frame], ensemble, hold, 1).parts
+    wanted = wishes(analyzed, before, owed, frame, hold)
+    chord = chord_after(analyzed, before, frame, sounding[frame], ensemble, hold, min_steps)
     var weight = 0.0, distance = 0
-    for player, part in before {
+    for player, part in chord.parts {
       note = part else continue
       wish = wanted.first_where(one => one.partial == note.partial) else panic("it lost its pitch")
       expect note.pitch == wish.pitch and (wish.player else player) == player
       weight += wish.weight
       distance += off_middle(ensemble[player], note.pitch)
+      is_held = before.any(last => last?.partial == note.partial and last?.pitch == note.pitch)
+      owed[player] = if is_held { owed[player] - 1 } else { min_steps - 1 }
     }
 
     (most, least) = best(wanted, ensemble, 0)
     expect weight.is_near(most, 1e-11) and distance == least
+    before = chord.parts
   }
 }

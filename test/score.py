@@ -83,6 +83,7 @@ def compare(file, ensemble, step_ms, *options):
 for recording in sorted((HERE / "recordings").iterdir()):
     for step_ms in [20, 70, 300, 1500]:
         compare(recording, "flute,<'Tom' & \"Zoë\">=G#4:A+4,cello", step_ms, "--floor", "46")
+    compare(recording, "flute,clarinet", 250, "--floor", "30", "--min-steps", "3")
 
 with open("bell.wav", "wb") as bell:
     subprocess.run([sys.executable, HERE.parent / "examples" / "bell.py"], stdout=bell, check=True)
@@ -93,4 +94,7 @@ with wave.open("noise.wav", "wb") as out:
     out.setparams((1, 2, 44100, 0, "NONE", ""))
     out.writeframes(random.Random(1).randbytes(60 * 44100 * 2))
 assert compare("noise.wav", "piccolo,clarinet,horn,violin,cello", 20) == 3000
-assert compare("noise.wav", ",".join(["piccolo", "horn", "violin", "cello"] * 25), 500) == 120
+assert compare("noise.wav", "piccolo,clarinet,horn,violin,cello", 20, "--min-steps", "5") == 3000
+orchestra = ",".join(["piccolo", "horn", "violin", "cello"] * 25)
+assert compare("noise.wav", orchestra, 500) == 120
+assert compare("noise.wav", orchestra, 20, "--to", "2s", "--min-steps", "1000") == 100
