@@ -25,6 +25,41 @@ pub spec fn keeps_players(before: [Note?], after: [Note?]) -> Bool {
   }
 }
 
+// Says that the note's partial has a peak in this frame, within 50 cents of the written pitch.
+pub spec fn still_rings(sound: Analysis, frame: Int, note: Note) -> Bool {
+  opaque
+  note.partial < sound.partials.size and any point in sound.partials[note.partial].points {
+    point.frame == frame
+      and pitch.is_within_50_cents(sound.frames[frame].peaks[point.peak].hz, note.pitch)
+  }
+}
+
+// Says that the player has this note's partial, at its pitch.
+pub spec fn plays(parts: [Note?], player: Int, note: Note) -> Bool {
+  0 <= player < parts.size
+    and parts[player] is some(own)
+    and own.partial == note.partial
+    and own.pitch == note.pitch
+}
+
+// Says that a held note is a step older, and that any other is in its first step.
+pub spec fn counts_ages(before: [Note?], after: [Note?]) -> Bool {
+  every player, part in after {
+    if part is some(note) {
+      if plays(before, player, note) { before[player]?.age == note.age - 1 } else { note.age == 1 }
+    }
+  }
+}
+
+// Says that every note that has lasted less than `min_steps` is held, if its partial still rings.
+pub spec fn holds_young(sound: Analysis, before: [Note?], after: Chord, min_steps: Int) -> Bool {
+  every player, part in before {
+    if part is some(note) and note.age < min_steps and still_rings(sound, after.frame, note) {
+      plays(after.parts, player, note)
+    }
+  }
+}
+
 // If the note's partial was played in the step before, this binds it to that player, and keeps its
 // written pitch while that's near enough. At that pitch it's the same note, a step older.
 fn carry_over(sound: Analysis, note: Note, before: [Note?]) -> Note {
@@ -38,6 +73,22 @@ fn carry_over(sound: Analysis, note: Note, before: [Note?]) -> Note {
   }
 
   note
+}
+
+// Returns whether the chord ends a note that's too young to end, though its partial still rings.
+fn cuts_short(sound: Analysis, before: [Note?], chord: Chord, min_steps: Int) -> Bool {
+  claim result != holds_young(sound, before, chord, min_steps)
+
+  for player, part in before {
+    written = part else continue
+    if written.age >= min_steps { continue }
+    now = chords.note_in(sound, written.partial, chord.frame) else continue
+    if not pitch.is_within_50_cents(sound.peak_at(now.point).hz, written.pitch) { continue }
+    next = chord.parts[player] else return true
+    if next.partial != written.partial or next.pitch != written.pitch { return true }
+  }
+
+  false
 }
 
 // `before` is what each player had in the step before, and is empty for the first step.
@@ -75,6 +126,9 @@ pub fn chord_after(
     }
   }
 
+  claim if doubles_no_partial(before) { counts_ages(before, result.parts) }
+  claim holds_young(sound, before, result, min_steps)
+
   gain = 10.0.pow(hold / 10.0)
   var candidates = sounding.map(partial => {
     note = chords.note_in(sound, partial, frame) else panic("these partials are sounding")
@@ -89,5 +143,9 @@ pub fn chord_after(
     (not must_go_on, if note.bound_to is none { -power } else { -power * gain }, -power)
   })
 
-  Chord { frame, parts: chords.orchestrate(candidates, ensemble) }
+  chord = Chord { frame, parts: chords.orchestrate(candidates, ensemble) }
+
+  // The assignment library claims nothing about its choices, so the last claim rests on this check.
+  if cuts_short(sound, before, chord, min_steps) { panic("young notes can all be held at once") }
+  chord
 }

@@ -86,6 +86,14 @@ test "the loser of a pitch isn't played, even if the winner can't be" {
     == "- -"
 }
 
+test "the last check notices a young note that's dropped while it still rings" {
+  analyzed = steady([(660.0, 0.4), (440.0, 0.2)])
+  chord = Chord { frame: 5, parts: [each(had("E5", 0), had("A4", 0), had("A+4", 1), none)] }
+  expect cuts_short(analyzed, [had("A4", 1)], chord, 2)
+  expect not cuts_short(analyzed, [had("A4", 1, age: 2)], chord, 2)
+  expect not cuts_short(analyzed, [had("G4", 1)], chord, 2)
+}
+
 // The rest of this file is a plain model, written from the rules and not from the code.
 type Wish { partial: Int, pitch: Pitch, weight: F64, player: Int?, is_owed: Bool = false }
 

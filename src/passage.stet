@@ -2,7 +2,7 @@
 import ./analysis { Analysis }
 import ./chords { Chord, Note, doubles_no_partial, doubles_no_pitch, is_playable }
 import ./dynamics { Dynamic }
-import ./holding { Hold, is_in_tune, keeps_players }
+import ./holding { Hold, counts_ages, holds_young, is_in_tune, keeps_players, plays, still_rings }
 import ./instruments { Instrument }
 import ./pitch { Pitch }
 import ./steps { Step }
@@ -16,12 +16,59 @@ pub data Row { start: Duration, chord: Chord, cells: List<Written?> }
 // Says that every note is in range and in tune with a partial in the step's frame, and that nothing
 // is doubled.
 spec fn is_valid(sound: Analysis, step: Step, ensemble: [Instrument], chord: Chord) -> Bool {
+  opaque
   is_playable(chord.parts, ensemble)
     and doubles_no_partial(chord.parts)
     and doubles_no_pitch(chord.parts)
     and every part in chord.parts {
       if part is some(note) { is_in_tune(sound, step.frame, note) }
     }
+}
+
+// Says that the note's partial is within 50 cents of it in each step after `start`, up to `last`.
+spec fn rings_until(sound: Analysis, timeline: [Step], note: Note, start: Int, last: Int) -> Bool {
+  every at, step in timeline {
+    if start < at <= last { still_rings(sound, step.frame, note) }
+  }
+}
+
+// Says that each chord is in its step's frame, counts its notes' ages and holds the young ones.
+spec fn heeds_ages(sound: Analysis, timeline: [Step], played: [Chord], min_steps: Int) -> Bool {
+  played.size <= timeline.size and every at, chord in played {
+    chord.frame == timeline[at].frame
+      and if at == 0 {
+        counts_ages([], chord.parts)
+      } else {
+        counts_ages(played[at - 1].parts, chord.parts)
+          and holds_young(sound, played[at - 1].parts, chord, min_steps)
+      }
+  }
+}
+
+// A note that's new at `start` and rings until `last` is still with its player then, and its age is
+// its true length.
+proof fn new_note_lasts(
+  sound: Analysis,
+  timeline: [Step],
+  played: [Chord],
+  min_steps: Int,
+  player: Int,
+  start: Int,
+  last: Int,
+) {
+  require heeds_ages(sound, timeline, played, min_steps)
+  require 0 <= start <= last < min(start + min_steps, played.size)
+  require 0 <= player < played[start].parts.size
+  claim if played[start].parts[player] is some(note) and note.age == 1 {
+    if rings_until(sound, timeline, note, start, last) {
+      plays(played[last].parts, player, note)
+        and played[last].parts[player]?.age == last - start + 1
+    }
+  }
+
+  if last > start {
+    new_note_lasts(sound, timeline, played, min_steps, player, start, last - 1)
+  }
 }
 
 fn choose_chords(
@@ -34,13 +81,26 @@ fn choose_chords(
   claim result.size == timeline.size
   claim every at, chord in result { is_valid(sound, timeline[at], ensemble, chord) }
   claim every at in 1..result.size { keeps_players(result[at - 1].parts, result[at].parts) }
+  claim every start, chord in result {
+    every player, part in chord.parts {
+      every at in start..min(start + min_steps, result.size) {
+        if part is some(note) and (start == 0 or not plays(result[start - 1].parts, player, note)) {
+          if rings_until(sound, timeline, note, start, at) { plays(result[at].parts, player, note) }
+        }
+      }
+    }
+  } by {
+    new_note_lasts(sound, timeline, result, min_steps, player, start, at)
+  }
 
   // Searching all the partials at each step would take quadratic time on a long, noisy recording.
   sounding = sound.partials_by_frame()
   var chosen = List<Chord>(), before = List<Note?>()
   for at, step in timeline {
     invariant chosen.size == at and doubles_no_partial(before)
-    invariant if at > 0 { before == chosen[at - 1].parts }
+    invariant if at > 0 { before == chosen[at - 1].parts } else { before.is_empty() }
+    invariant every done, chord in chosen { is_valid(sound, timeline[done], ensemble, chord) }
+    invariant heeds_ages(sound, timeline, chosen, min_steps)
 
     frame = step.frame
     chord = holding.chord_after(sound, before, frame, sounding[frame], ensemble, hold, min_steps)
@@ -96,6 +156,20 @@ pub fn arrange(
               and part?.partial == earlier.partial
               and written.pitch == earlier.pitch)
         }
+    }
+  }
+
+  // A new note is held until it has lasted `min_steps`, unless the passage ends first, or its own
+  // partial stops or glides away.
+  claim every start, row in result {
+    every player, cell in row.cells {
+      if cell?.is_held == false and row.chord.parts[player] is some(note) {
+        every at in start + 1..min(start + min_steps, result.size) {
+          if rings_until(sound, timeline, note, start, at) {
+            result[at].cells[player]?.is_held == true
+          }
+        }
+      }
     }
   }
 
