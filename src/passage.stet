@@ -100,6 +100,8 @@ fn choose_chords(
     invariant chosen.size == at and doubles_no_partial(before)
     invariant if at > 0 { before == chosen[at - 1].parts } else { before.is_empty() }
     invariant every done, chord in chosen { is_valid(sound, timeline[done], ensemble, chord) }
+
+    // Each step only looks one step back, and `new_note_lasts` joins those into a whole note.
     invariant heeds_ages(sound, timeline, chosen, min_steps)
 
     frame = step.frame
