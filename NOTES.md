@@ -75,6 +75,7 @@
 - A note is shorter than that only if the passage ends, or its partial has no peak within 50 cents of
   it in a step's frame. A partial that has glided away competes for its new pitch with only `--hold` to
   help it, and starts a new count if it's played.
+- Like any count, a `--min-steps` of 2^63 or more is refused as out of range.
 - A note's level is the mean power of its partial's peaks in the frames whose times lie in the step,
   its end excluded. A frame in which the partial has no peak doesn't lower the mean.
 - Less than 6 dB below the highest level that's played is ff. Each further 6 dB gives f, mf, mp, p and

@@ -67,7 +67,13 @@ loudest 6 dB that are played are ff, and each further 6 dB is the next dynamic, 
 | `--to` | the recording's end | When the last whole step has to end by |
 | `--step` | 500ms | The length of a step, which is at least two hops |
 | `--hold` | 6 | How many dB louder a partial counts, when notes are chosen, if it was played in the step before |
+| `--min-steps` | 1 | How many steps a note lasts before a louder partial may end it. It's a whole number, at least 1 |
 | `--musicxml` | | Prints a score in place of the table |
+
+If a player darts between partials that trade places in loudness, try `--min-steps 3`. Each new note
+then keeps its player and its pitch for three steps, whatever `--hold` is and however loud another
+partial gets. It only ends sooner if the passage does, or if its own partial falls silent or glides
+more than 50 cents from it.
 
 The score is at sounding pitch, with a quarter note for each step. Open it in a notation program:
 
@@ -136,9 +142,12 @@ that no chord which breaks one gets past the checks. The first two also hold for
 - No instrument rests, or plays a quieter partial, while a pitch that's sounding within its range
   goes unplayed. So a chord is all rests only if nobody can reach any partial.
 - In a passage, a partial never passes from one player to another between one step and the next.
+- A new note is held until it has lasted `--min-steps` steps, unless the passage ends first, or its
+  partial has no peak within 50 cents of it in a step's frame. So no louder partial takes its player
+  or its pitch in that time.
 
-A note that would be out of range or with the wrong player is left out. One that's given out twice or
-passed over would stop the program, and only tests show that this doesn't happen.
+A note that would be out of range or with the wrong player is left out. One that's given out twice,
+passed over or cut short would stop the program, and only tests show that this doesn't happen.
 
 Only tested:
 - Reading the command line, ranges and WAV files, and the standard instruments' ranges.
@@ -152,6 +161,8 @@ Only tested:
   (against trying them all), and that a share is never above 100%.
 - Which partials a step plays, and who gets the new ones (against trying them all). The proofs alone
   would allow a passage of rests.
+- That a note gives way as usual once it has lasted `--min-steps`, and that the default changes
+  nothing.
 - The levels and dynamics of a passage's notes.
 - That the score and the table agree, by reading the score back with an XML parser. It hasn't been
   checked against the MusicXML schema, or opened in a notation program.
