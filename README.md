@@ -109,15 +109,19 @@ They still count as sound that isn't captured. `--window 200ms` is good down to 
 
 ## What's proved and what's tested
 
+These rules are about partials as the program finds them. That one tone in the sound stays one
+partial isn't proved, and isn't always so: a louder tone nearby can hide it, or split it in two as it
+enters. Its note may then end early, even with `--min-steps`, or be struck again.
+
 Proved, for any recording, settings and ensemble, of every run that finishes:
 - A recording is never refused for its settings if the frames overlap and fit in it. The window and
   the hop are those that were asked for, rounded down to whole samples.
 - A peak belongs to at most one partial, and linking loses none. A partial is dropped afterward only
   if it sounds for less than `--min-length`.
-- A partial has at most one peak per frame, and never resumes after a silence longer than `--gap`,
-  where each frame in which it has no peak counts as one hop of silence. A pause in the sound itself
-  can be up to a window and a hop longer than that if nothing else sounds in it, a limit that's only
-  tested.
+- A partial has at most one peak per frame, and never resumes after a silence longer than `--gap`.
+  Each frame in which it has no peak counts as one hop of silence. Frames blur time, so a partial may
+  cross a longer pause in the sound itself. That this is at most a window and a hop longer, if nothing
+  else sounds in it, is only tested.
 - No partial has more energy than one that's ranked above it. Measuring its energy is only tested,
   against the samples.
 - Every moment up to the recording's end has a chord, whose frame's time is within half a hop of that
@@ -128,23 +132,21 @@ Proved, for any recording, settings and ensemble, of every run that finishes:
   the step is under two hops or no step fits. A step is heard in the frame that a chord at its middle
   would be, which is proved for steps of an even number of microseconds.
 - Each note of a passage comes from a partial that has a peak in its step's frame, and is either that
-  peak's nearest quarter tone or within 50 cents of it. A partial that's played again in the next step
-  keeps its written pitch if it's within 50 cents, and a note is held just if its player had that
-  partial at that pitch in the step before. Measuring the cents is only tested.
-- A part's notes and rests fill whole bars, and on every beat they have the pitch, hold, rest and
-  dynamic of the cell that the table is printed from. Writing them as MusicXML, and where dynamics are
-  marked, is only tested.
+  peak's nearest quarter tone or within 50 cents of it. Measuring the cents is only tested.
+- A partial that's played again in the next step keeps its written pitch if it's within 50 cents of
+  it. A note is held exactly when its player had the same partial at the same pitch in the step before.
+- A part's notes and rests fill whole bars, and each beat has the same pitch, hold, rest and dynamic
+  as its step. Printing them as a table or as MusicXML, and where dynamics are marked, is only tested.
 
 Checked on every call, since they rest on a library that assigns notes to instruments. It's proved
-that no chord which breaks one gets past the checks. The first two also hold for each step:
+that no chord or step which breaks one gets past the checks:
 - Each instrument has a rest or one note, which is within its range.
-- No partial and no pitch is given to two instruments.
-- No instrument rests, or plays a quieter partial, while a pitch that's sounding within its range
-  goes unplayed. So a chord is all rests only if nobody can reach any partial.
+- No partial and no pitch is given to two instruments at once.
+- In `chords`, no instrument rests, or plays a quieter partial, while a pitch that's sounding within
+  its range goes unplayed. So a chord is all rests only if nobody can reach any partial.
 - In a passage, a partial never passes from one player to another between one step and the next.
 - A new note is held until it has lasted `--min-steps` steps, unless the passage ends first, or its
-  partial has no peak within 50 cents of it in a step's frame. So no louder partial takes its player
-  or its pitch in that time.
+  partial has no peak within 50 cents of it in a step's frame.
 
 A note that would be out of range or with the wrong player is left out. One that's given out twice,
 passed over or cut short would stop the program, and only tests show that this doesn't happen.
