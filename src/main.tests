@@ -456,3 +456,75 @@ test "the help for passage gives --min-steps" with scenarios {
     expect run_command("passage --help").stdout.contains("--min-steps N")
   })
 }
+
+test "a beating hum is ranked first, and its note is held" with scenarios {
+  with_recordings(() => {
+    expect run_command("passage beat.wav --ensemble cello --from 500ms --min-steps 5 --floor 40")
+      == printed("""
+        time s  cello   captures
+         0.500  C3 ff      78.4%
+         1.000  ~C3 ff     78.5%
+         1.500  ~C3 ff     38.9%
+         2.000  ~C3 ff     39.2%
+         2.500  ~C3 ff     78.4%
+        """)
+    expect run_command("passage beat.wav --ensemble flute,cello --floor 40") == printed("""
+      time s  flute   cello   captures
+       0.000  C5 ff   C3 ff     100.0%
+       0.500  ~C5 ff  ~C3 ff    100.0%
+       1.000  ~C5 ff  ~C3 ff    100.0%
+       1.500  ~C5 f   ~C3 ff     99.9%
+       2.000  ~C5 f   ~C3 ff     99.9%
+       2.500  ~C5 f   ~C3 ff    100.0%
+      """)
+    expect run_command("chords beat.wav --ensemble cello --at 2.7s --floor 40") == printed("""
+      At 2.700 s, the chord captures 80.4% of the sound
+      instrument  note  cents      Hz     dB  share  partial
+      cello       C3      +13  131.81  -17.2  80.4%        1
+      """)
+  })
+}
+
+test "a note is held through a louder tone's entry" with scenarios {
+  with_recordings(() => {
+    expect run_command("passage joined.wav --ensemble cello --min-steps 6 --floor 40")
+      == printed("""
+        time s  cello   captures
+         0.000  A3 ff      99.2%
+         0.500  ~A3 ff     99.2%
+         1.000  ~A3 ff      0.8%
+         1.500  ~A3 ff      0.8%
+         2.000  ~A3 ff      0.8%
+         2.500  ~A3 ff      0.8%
+        """)
+    expect run_command("passage joined.wav --ensemble cello,viola --floor 40") == printed("""
+      time s  cello   viola    captures
+       0.000  A3 mp   rest        99.2%
+       0.500  ~A3 mp  rest        99.2%
+       1.000  ~A3 mp  C#4 ff     100.0%
+       1.500  ~A3 mp  ~C#4 ff    100.0%
+       2.000  ~A3 mp  ~C#4 ff    100.0%
+       2.500  ~A3 mp  ~C#4 ff    100.0%
+      """)
+  })
+}
+
+test "a pause beyond the gap ends a note, and so does a leap" with scenarios {
+  with_recordings(() => {
+    expect run_command("passage pause.wav --ensemble cello --min-steps 6 --floor 40") == printed("""
+      time s  cello   captures
+       0.000  C3 ff     100.0%
+       0.500  ~C3 ff    100.0%
+       1.000  ~C3 ff    100.0%
+       1.500  C3 ff     100.0%
+       2.000  ~C3 ff    100.0%
+       2.500  ~C3 ff    100.0%
+      """)
+    expect run_command("passage turn.wav --ensemble oboe,viola --floor 40") == printed("""
+      time s  oboe   viola  captures
+       0.000  rest   A4 ff    100.0%
+       0.500  C5 ff  rest     100.0%
+       1.000  rest   A4 ff    100.0%
+      """)
+  })
+}
