@@ -208,3 +208,80 @@ test "every moment up to the very end has a nearest frame" {
   expect analysis.frames.size == 12
   expect analysis.frame_at(each(107ms, 100_000_000h)) is none
 }
+
+// Returns the position of the partial that's nearest to this frequency in a frame.
+fn Analysis.partial_near(self, hz: F64, frame: Int) -> Int {
+  var distances = List<(F64, Int)>()
+  for at, partial in @partials {
+    for point in partial.points {
+      if point.frame == frame { distances.push(((@peak_at(point).hz - hz).abs(), at)) }
+    }
+  }
+
+  (_, nearest) = distances.min_by(pair => pair.0) else panic("the tone sounds in this frame")
+  nearest
+}
+
+// Spreads a generated number over a range, on a scale of ratios.
+fn between(low: F64, high: F64, place: u8) -> F64 { low * (high / low).pow(F64(place) / 255.0) }
+
+// The two modes are in opposite phase between two frames, where they may cancel altogether. That
+// pulls low tones the most cents off their pitch.
+test "a tone is one partial through a deep beat" (pitch: u8, speed: u8, depth: u8) {
+  (hz, beats) = (between(100.0, 500.0, pitch), between(0.5, 4.0, speed))
+  recording = sound(450ms, time => {
+    sine(hz, time - 0.253) - between(1.0, 0.9, depth) * sine(hz + beats, time - 0.253)
+  })
+
+  analysis = analyze(recording, Settings {})
+  expect analysis.partial_near(hz, 14) == analysis.partial_near(hz, 36)
+}
+
+// This is the limit in README.md: six frames in a row have no peak within 50 cents and 10 Hz.
+fn Analysis.hides(self, hz: F64) -> Bool {
+  is_seen = @frames.map(frame => frame.peaks.any(peak => {
+    (peak.hz - hz).abs() <= 10.0 and (peak.hz / hz).log2().abs() <= 50.0 / 1200.0
+  }))
+
+  is_seen.split_where(seen => seen).any(run => run.size >= 6)
+}
+
+test "a tone is one partial through a louder one's entry, and takes none of its peaks" (
+  pitch: u8,
+  distance: u8,
+  level: u8,
+  phase: u8,
+) {
+  hz = between(200.0, 3500.0, pitch)
+  loud_hz = hz + each(-1.0, 1.0) * between(55.0, 150.0, distance)
+  recording = sound(400ms, time => {
+    loud = between(30.0, 2.0, level) * sine(loud_hz, time + F64(phase) / 256.0 / loud_hz)
+    sine(hz, time) + if time >= 0.2 { loud } else { 0.0 }
+  })
+
+  analysis = analyze(recording, Settings {})
+  steady = analysis.partial_near(hz, 10)
+  expect analysis.partial_near(hz, 30) == steady or analysis.hides(hz)
+  for point in analysis.partials[steady].points {
+    expect not analysis.peak_at(point).hz.is_near(loud_hz, 10.0)
+  }
+}
+
+type Semitones = Int where 2 <= it <= 12
+type RestMs = Int where 0 <= it <= 100
+
+test "a leap of a whole tone or more starts a new partial" (
+  pitch: u8,
+  leap: Semitones,
+  rest: RestMs,
+) {
+  hz = between(110.0, 1900.0, pitch)
+  next_hz = hz * 2.0.pow(each(-1.0, 1.0) * F64(leap) / 12.0)
+  next_start = 0.2 + F64(rest) / 1000.0
+  recording = sound(450ms, time => {
+    if time < 0.2 { sine(hz, time) } else if time < next_start { 0.0 } else { sine(next_hz, time) }
+  })
+
+  analysis = analyze(recording, Settings {})
+  expect analysis.partial_near(hz, 10) != analysis.partial_near(next_hz, 40)
+}
