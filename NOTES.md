@@ -20,6 +20,8 @@
 9. A passage's score and its table have the same notes, holds, rests and dynamics.
 10. A louder partial never ends a note before it has lasted `--min-steps` steps.
 11. `--min-steps 1`, the default, has no effect on any result.
+12. A steady tone stays one partial when a beat or another tone's entry disturbs it for a moment,
+    within the limit that README.md gives.
 
 ## Other rules
 - The samples arrive as an uncompressed WAV file. Its header may give the data's size as 0xFFFFFFFF,
@@ -45,8 +47,12 @@
 - Times are rounded down to whole samples, and the gap down to whole hops.
 - A chord is headed by the time of its frame, which may be half a hop from the moment asked for.
   Chords come in the order that they were asked for.
-- A partial goes on only to the peak just below or just above its last one, and never jumps over one.
+- A partial goes on only to the peak just below or just above its last one, and returns only to the
+  peak just below or just above its home.
 - When partials compete for a peak, the one heard most recently wins, and then the nearest in pitch.
+  Those that got none then return home, in the same order. One that loses its peak to that is silent
+  in the frame.
+- A home is counted back in the partial's own peaks, with the window rounded up to whole hops.
 - A partial's length is the time that it sounds, without its gaps. Its listed frequency is a mean
   that's weighted by power, so a chord's note may differ from the listed one if it glides.
 - Partials of equal energy are ranked by birth.

@@ -90,7 +90,7 @@ settings.
 | `--hop` | a tenth of the window | The time from one frame to the next |
 | `--gap` | half the window | The longest silence that a partial survives |
 | `--min-length` | the window | Partials that sound for less than this are dropped |
-| `--glide` | 50 | How many cents a partial may move from one peak to its next |
+| `--glide` | 50 | How many cents a partial may move from one peak to its next, or from its home (below) |
 | `--floor` | 60 | Peaks that are more than this many dB below the highest sample are ignored. It's at most 80 |
 
 A frame blurs time by up to half a window each way, and one that straddles a sudden attack blurs
@@ -98,6 +98,18 @@ pitch too. So for the chord of a strike in the middle of a recording, ask for ha
 The click of a sudden start or stop can also add to the `peak dB` and the energy of a faint partial
 that's near a loud one. A moment within half a window of an end gets the first or last whole frame,
 so the chord at 0s is really that of half a window in.
+
+The lull in a beat, or another tone's attack, can pull a steady tone's peak off its pitch for a few
+frames. So **a partial that loses its way may return to its pitch of a window ago.** That pitch is
+its *home*, and it has one if it has sounded for at least one of the last two windows. If it finds no
+peak to go on to, it takes one that's within both `--glide` and 10 Hz of its home, unless another
+partial with a home has that peak. The 10 Hz is one cycle a frame, so it's 5 Hz with `--window 200ms`.
+
+The gap is the limit. With the defaults, a tone that has been steady for 100 ms stays one partial
+through a disturbance of under 100 ms, if at most five frames in a row have no such peak for it. If
+it's silent or hidden for longer, it may come back as a new partial. That's likeliest under about
+200 Hz, where 50 cents are only a few Hz, and `--gap 100ms` may then help. A leap to another note
+starts a new partial, but a note that's left and taken up again within the limit is tied over.
 
 Hiss that reaches above the floor makes partials of its own, and can prolong a real one or carry it
 across a pause. For a noisy recording, try `--floor 40`.
@@ -110,8 +122,8 @@ They still count as sound that isn't captured. `--window 200ms` is good down to 
 ## What's proved and what's tested
 
 These rules are about partials as the program finds them. That one tone in the sound stays one
-partial isn't proved, and isn't always so: a louder tone nearby can hide it, or split it in two as it
-enters. Its note may then end early, even with `--min-steps`, or be struck again.
+partial is only tested, and only holds within the limit above. If a louder tone hides it for longer,
+its note may end early, even with `--min-steps`, or be struck again.
 
 Proved, for any recording, settings and ensemble, of every run that finishes:
 - A recording is never refused for its settings if the frames overlap and fit in it. The window and
@@ -158,7 +170,9 @@ Only tested:
   96,000 Hz, a lone steady tone is found within 0.03 Hz if it's at least 40 Hz from both 0 and half
   the rate. A nearer one is found within 25 cents or not at all, which is tested at 8,000 Hz with
   windows from 3 to 200 ms.
-- Which peak continues which partial, and the limit on glides (against a plain model).
+- Which peak continues which partial, the limit on glides and the return home (against a plain model).
+- That a tone stays one partial through a deep beat or a louder tone's entry, and that a leap of at
+  least a whole tone and 25 Hz starts a new one (against synthetic sounds).
 - That no playable chord captures more, and that no voicing is nearer the middles of the ranges
   (against trying them all), and that a share is never above 100%.
 - Which partials a step plays, and who gets the new ones (against trying them all). The proofs alone

@@ -79,6 +79,19 @@ fn choose_framing(recording: Recording, settings: Settings) -> Framing {
   Framing { window: Int(window), hop: Int(hop) }
 }
 
+// A peak within one cycle a frame of a partial's home can't be another tone that sounded beside it,
+// since a frame can't tell such close tones apart.
+fn limits_of(framing: Framing, rate: SampleRate, max_gap: Size, max_glide: F64) -> tracking.Limits {
+  claim result.max_gap == max_gap and identical(result.max_glide, max_glide)
+
+  tracking.Limits {
+    max_gap,
+    max_glide,
+    window_frames: framing.window.ceil_div(framing.hop),
+    max_home_hz: F64(rate) / F64(framing.window),
+  }
+}
+
 fn energy(frames: [Frame], partial: Partial) -> F64 {
   math.sum_of(partial.points, point => tracking.peak_at(frames, point).energy)
 }
@@ -132,7 +145,7 @@ pub fn analyze(recording: Recording, settings: Settings) -> Analysis {
   // The partials are all those that sound for long enough, at the floor and the glide that were
   // asked for.
   claim if succeeds {
-    limits = tracking.Limits { max_gap: result.max_gap, max_glide: settings.glide }
+    limits = limits_of(result.framing, recording.rate, result.max_gap, settings.glide)
     linked = tracking.link_peaks(result.frames, limits)
     identical(result.frames, spectrum.find_frames(recording, result.framing, settings.floor))
       and is_permutation(
@@ -156,7 +169,8 @@ pub fn analyze(recording: Recording, settings: Settings) -> Analysis {
   // No gap can have more frames than the recording has.
   gap = samples_in(settings.gap else (settings.window / 2), recording.rate)
   max_gap = Int(min(gap / framing.hop, frames.size))
-  var partials = tracking.link_peaks(frames, tracking.Limits { max_gap, max_glide: settings.glide })
+  limits = limits_of(framing, recording.rate, max_gap, settings.glide)
+  var partials = tracking.link_peaks(frames, limits)
 
   min_length = samples_in(settings.min_length else settings.window, recording.rate)
   drop_short(edit partials, framing.hop, min_length)

@@ -237,8 +237,10 @@ test "a tone is one partial through a deep beat" (pitch: u8, speed: u8, depth: u
   expect analysis.partial_near(hz, 14) == analysis.partial_near(hz, 36)
 }
 
-// This is the limit in README.md: six frames in a row have no peak within 50 cents and 10 Hz.
-fn Analysis.hides(self, hz: F64) -> Bool {
+// This is the limit in README.md: six frames in a row have no peak within 50 cents and 10 Hz of the
+// partial's steady pitch. That's its pitch as measured, which may be 0.03 Hz from the true one.
+fn Analysis.hides(self, partial: Int) -> Bool {
+  hz = @peak_at(@partials[partial].first()).hz
   is_seen = @frames.map(frame => frame.peaks.any(peak => {
     (peak.hz - hz).abs() <= 10.0 and (peak.hz / hz).log2().abs() <= 50.0 / 1200.0
   }))
@@ -261,7 +263,7 @@ test "a tone is one partial through a louder one's entry, and takes none of its 
 
   analysis = analyze(recording, Settings {})
   steady = analysis.partial_near(hz, 10)
-  expect analysis.partial_near(hz, 30) == steady or analysis.hides(hz)
+  expect analysis.partial_near(hz, 30) == steady or analysis.hides(steady)
   for point in analysis.partials[steady].points {
     expect not analysis.peak_at(point).hz.is_near(loud_hz, 10.0)
   }
@@ -270,6 +272,7 @@ test "a tone is one partial through a louder one's entry, and takes none of its 
 type Semitones = Int where 2 <= it <= 12
 type RestMs = Int where 0 <= it <= 100
 
+// Frames can blur a step of under 25 Hz into a glide, as the next test shows.
 test "a leap of a whole tone or more starts a new partial" (
   pitch: u8,
   leap: Semitones,
@@ -284,4 +287,14 @@ test "a leap of a whole tone or more starts a new partial" (
 
   analysis = analyze(recording, Settings {})
   expect analysis.partial_near(hz, 10) != analysis.partial_near(next_hz, 40)
+    or hz.is_near(next_hz, 25.0)
+}
+
+test "a low whole tone can look like a glide, which a smaller --glide tells apart" {
+  recording = sound(450ms, time => {
+    if time < 0.2 { sine(117.63, time) } else if time < 0.212 { 0.0 } else { sine(132.03, time) }
+  })
+
+  expect analyze(recording, Settings {}).partials.size == 1
+  expect mean_frequencies(analyze(recording, Settings { glide: 25.0 })) == [132.0, 118.0]
 }

@@ -12,9 +12,12 @@ pub fn Partial.last(self) -> Point { @points[@points.size - 1] }
 
 pub fn peak_at(frames: [Frame], point: Point) -> Peak { frames[point.frame].peaks[point.peak] }
 
-// `max_gap` is the most frames in a row that a partial may be silent for, and `max_glide` is the
-// most cents that it may move from one of its peaks to the next.
-pub data Limits { max_gap: Size, max_glide: F64 }
+pub data Limits {
+  max_gap: Size,  // the most frames in a row that a partial may be silent for
+  max_glide: F64,  // the most cents from a partial's last peak, or from its home, to its next peak
+  window_frames: Size,  // how many frames one instant of the sound can disturb
+  max_home_hz: F64,  // the farthest from its home that a partial may return to
+}
 
 pub spec fn shares_no_peak(partials: [Partial]) -> Bool {
   every i, one in partials {
@@ -61,33 +64,47 @@ spec fn is_valid_before(
   }
 }
 
-// A way to continue a partial with one of the current frame's peaks.
-type Link { partial: Size, peak: Size, silent_frames: Int, cents: F64 }
+// A way to continue a partial with one of the current frame's peaks. `seeker` is the partial's
+// position among those that seek a peak.
+type Link { seeker: Size, peak: Size, silent_frames: Int, cents: F64 }
+
+fn Partial.silence_before(self, frame: Size) -> Int { frame - @last().frame - 1 }
 
 fn Partial.can_take_peak_in(self, frame: Size, max_gap: Size) -> Bool {
-  0 <= frame - @last().frame - 1 <= max_gap
+  0 <= @silence_before(frame) <= max_gap
 }
 
-// Offers each open partial the peaks just below and just above it, and returns the best links
-// first. Partials that were heard most recently go first, so that a faded one can't steal a peak
-// from a tone that glides past it.
+// A partial that has sounded for one of the two windows before this frame has a home, which is its
+// peak from a window's worth of peaks ago. A click or a beat's lull that disturbs this frame was
+// too far off to disturb that one, and the stray peaks that it makes are too few to have a home.
+fn Partial.home_at(self, frame: Size, window_frames: Size) -> Point? {
+  home = try @points.get(@points.size - window_frames)
+  if frame - home.frame <= 2 * window_frames { home } else { none }
+}
+
+// Offers each seeker the peaks just below and just above its `origin`, if they're near enough, and
+// returns the best links first. Partials that were heard most recently go first, so that a faded
+// one can't steal a peak from a tone that glides past it.
 fn propose_links(
   frames: [Frame],
   frame: Size,
   partials: [Partial],
-  open: [Size],
-  max_glide: F64,
+  seekers: [Size],
+  max_cents: F64,
+  max_hz: F64,
+  origin: fn(Partial) -> Point?,
 ) -> List<Link> {
   peaks = frames[frame].peaks
   var links = List<Link>()
-  for partial in open {
-    last = partials[partial].last()
-    hz = peak_at(frames, last).hz
+  for seeker, partial in seekers {
+    from = origin(partials[partial]) else continue
+    hz = peak_at(frames, from).hz
+    silent_frames = partials[partial].silence_before(frame)
     above = peaks.partition_point(peak => peak.hz < hz)
     for peak in max(above - 1, 0)..min(above + 1, peaks.size) {
       cents = 1200.0 * (peaks[peak].hz / hz).log2().abs()
-      if cents <= max_glide {
-        links.push(Link { partial, peak, silent_frames: frame - last.frame - 1, cents })
+      if cents <= max_cents and (peaks[peak].hz - hz).abs() <= max_hz {
+        links.push(Link { seeker, peak, silent_frames, cents })
       }
     }
   }
@@ -96,47 +113,85 @@ fn propose_links(
   links
 }
 
-// Gives each of a frame's peaks to the first partial in `links` that may take it, or else to a new
-// one. The rules are all kept here, so they hold whatever links are proposed.
+// Gives the seekers free peaks that are near their last ones, and returns those that got none.
+// `owners` has the partial that each of the frame's peaks has been given to.
+fn go_on(
+  edit owners: [Size?],
+  frames: [Frame],
+  frame: Size,
+  partials: [Partial],
+  seekers: [Size],
+  limits: Limits,
+) -> List<Size> {
+  links = propose_links(
+    frames,
+    frame,
+    partials,
+    seekers,
+    limits.max_glide,
+    F64.infinity(),
+    partial => partial.last(),
+  )
+
+  var waiting: List<Size?> = seekers.map(partial => some(partial))
+  for link in links {
+    if owners[link.peak] is none { owners[link.peak] = waiting[link.seeker].take() }
+  }
+
+  waiting.filter_map(partial => partial)
+}
+
+// Gives the seekers peaks that are near their homes, even if a partial with no home had those.
+fn return_home(
+  edit owners: [Size?],
+  frames: [Frame],
+  frame: Size,
+  partials: [Partial],
+  seekers: [Size],
+  limits: Limits,
+) {
+  Limits { max_glide, max_home_hz, window_frames, .. } = limits
+  links = propose_links(frames, frame, partials, seekers, max_glide, max_home_hz, partial => {
+    partial.home_at(frame, window_frames)
+  })
+
+  var waiting: List<Size?> = seekers.map(partial => some(partial))
+  for link in links {
+    is_kept =
+      owners[link.peak] is some(owner) and partials[owner].home_at(frame, window_frames) is not none
+    if not is_kept and waiting[link.seeker] is not none {
+      owners[link.peak] = waiting[link.seeker].take()
+    }
+  }
+}
+
+// Gives each of a frame's peaks to its owner, if that may take it, or else to a new partial. The
+// rules are all kept here, so they hold whatever owners are chosen.
 fn add_frame(
   edit partials: List<Partial>,
   frames: [Frame],
   frame: Size,
-  links: [Link],
+  owners: [Size?],
   max_gap: Size,
 ) {
   proved require is_valid_before(partials, frames, frame, max_gap)
   claim is_valid_before(partials, frames, frame + 1, max_gap)
   claim peak_total(partials) == peak_total(old partials) + frames[frame].peaks.size
 
-  peak_count = frames[frame].peaks.size
-  var is_taken = List.filled(peak_count, false)
-  for link in links {
-    invariant peak_total(partials) == peak_total(old partials) + is_taken.count_of(true)
+  for peak in 0..frames[frame].peaks.size {
+    invariant peak_total(partials) == peak_total(old partials) + peak
     invariant is_valid_before(partials, frames, frame + 1, max_gap)
     invariant every partial in partials {
       every point in partial.points {
-        if point.frame == frame { is_taken[point.peak] }
+        if point.frame == frame { point.peak < peak }
       }
     }
 
-    if not is_taken[link.peak] and partials[link.partial].can_take_peak_in(frame, max_gap) {
-      partials[link.partial].points.push(Point { frame, peak: link.peak })
-      is_taken[link.peak] = true
+    if owners[peak] is some(owner) and partials[owner].can_take_peak_in(frame, max_gap) {
+      partials[owner].points.push(Point { frame, peak })
+    } else {
+      partials.push(Partial { points: [Point { frame, peak }] })
     }
-  }
-
-  for peak in 0..peak_count {
-    invariant peak_total(partials)
-      == peak_total(old partials) + peak + is_taken[peak..].count_of(true)
-    invariant is_valid_before(partials, frames, frame + 1, max_gap)
-    invariant every partial in partials {
-      every point in partial.points {
-        if point.frame == frame { is_taken[point.peak] or point.peak < peak }
-      }
-    }
-
-    if not is_taken[peak] { partials.push(Partial { points: [Point { frame, peak }] }) }
   }
 }
 
@@ -154,9 +209,12 @@ pub fn link_peaks(frames: [Frame], limits: Limits) -> List<Partial> {
   var open = List<Size>()  // These are the partials that may still go on.
   for frame in 0..frames.size {
     open.retain(partial => partials[partial].can_take_peak_in(frame, limits.max_gap))
-    links = propose_links(frames, frame, partials, open, limits.max_glide)
+    var owners: List<Size?> = List.filled(frames[frame].peaks.size, none)
+    lost = go_on(edit owners, frames, frame, partials, open, limits)
+    return_home(edit owners, frames, frame, partials, lost, limits)
+
     first_born = partials.size
-    add_frame(edit partials, frames, frame, links, limits.max_gap)
+    add_frame(edit partials, frames, frame, owners, limits.max_gap)
     for partial in first_born..partials.size { open.push(partial) }
   }
 

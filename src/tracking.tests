@@ -1,3 +1,5 @@
+import random
+
 fn frames_of(frequencies: [List<F64>]) -> List<Frame> {
   frequencies.map(row => Frame {
     peaks: row.map(hz => Peak { hz, power: 1.0, energy: 1.0 }),
@@ -6,10 +8,14 @@ fn frames_of(frequencies: [List<F64>]) -> List<Frame> {
   })
 }
 
+fn limits_of(max_gap: Size, max_glide: F64 = 50.0, window_frames: Size = 4) -> Limits {
+  Limits { max_gap, max_glide, window_frames, max_home_hz: 12.0 }
+}
+
 // Describes each partial by its peaks, as frame:hz.
 fn linked(frequencies: [List<F64>], max_gap: Size = 2) -> List<Text> {
   frames = frames_of(frequencies)
-  link_peaks(frames, Limits { max_gap, max_glide: 50.0 }).map(partial => {
+  link_peaks(frames, limits_of(max_gap)).map(partial => {
     partial.points.map(point => "{point.frame}:{peak_at(frames, point).hz}").join(" ")
   })
 }
@@ -53,7 +59,40 @@ test "of two faded partials, the one that was heard later resumes" {
 
 test "with no glide allowed, a steady tone is still one partial" {
   frames = frames_of([[1000.0], [1000.0], [1000.001]])
-  expect link_peaks(frames, Limits { max_gap: 0, max_glide: 0.0 }).size == 2
+  expect link_peaks(frames, limits_of(0, max_glide: 0.0)).size == 2
+}
+
+// Returns where a partial goes that has been at `hz` for a window of four frames.
+fn path_after(hz: F64, later: [List<F64>], max_gap: Size = 2) -> Text {
+  steady: List<List<F64>> = List.filled(4, [hz])
+  linked(steady + later, max_gap)[0].words().list()[4..].join(" ")
+}
+
+test "a partial that's led astray returns to its home" {
+  expect path_after(1000.0, [[1020.0], [1040.0], [1000.0]]) == "4:1020 5:1040 6:1000"
+}
+
+test "it has to come near its home, both in Hz and in cents" {
+  expect path_after(1000.0, [[1025.0], [988.0]]) == "4:1025 5:988"
+  expect path_after(1000.0, [[1025.0], [987.0]]) == "4:1025"
+  expect path_after(100.0, [[102.0], [97.2]]) == "4:102 5:97.2"
+  expect path_after(100.0, [[102.0], [97.1]]) == "4:102"
+}
+
+test "it takes its tone back from a stray partial, but only within the gap" {
+  expect path_after(1000.0, [[1050.0], [1030.0], [1005.0], [1000.0]]) == "6:1005 7:1000"
+  expect path_after(1000.0, [[1050.0], [1050.0], [1030.0], [1005.0]]) == ""
+}
+
+test "it takes no peak from a partial that has a home" {
+  both: List<List<F64>> = List.filled(4, [1000.0, 1050.0])
+  expect linked(both + [[1025.0], [1000.0]])[1].ends_with("3:1050 4:1025 5:1000")
+}
+
+test "a partial has no home until it has sounded for a window, or after a longer silence" {
+  expect linked([[1000.0], [1020.0], [1040.0], [1000.0]]).size == 2
+  expect path_after(1000.0, [[], [], [], [1030.0], [1005.0]], max_gap: 9) == "8:1005"
+  expect path_after(1000.0, [[], [], [], [], [1030.0], [1005.0]], max_gap: 9) == ""
 }
 
 type Step = Int where 0 <= it < 8  // Peaks are so close together that partials compete for them.
@@ -65,14 +104,16 @@ test "every peak is in exactly one partial, which keeps its limits" (
 ) {
   frames = frames_of(rows.map(row => row.sorted().map(step => 1000.0 + 12.0 * F64(step))))
   var seen = Set<Point>()
-  for partial in link_peaks(frames, Limits { max_gap, max_glide: 50.0 }) {
+  for partial in link_peaks(frames, limits_of(max_gap)) {
     for at, point in partial.points {
       expect not seen.has(point)
       seen.add(point)
       if at == 0 { continue }
       before = partial.points[at - 1]
       expect 1 <= point.frame - before.frame <= max_gap + 1
-      expect (peak_at(frames, point).hz - peak_at(frames, before).hz).abs() <= 24.0
+      hz = peak_at(frames, point).hz
+      is_home = at >= 4 and (hz - peak_at(frames, partial.points[at - 4]).hz).abs() <= 12.0
+      expect (hz - peak_at(frames, before).hz).abs() <= 24.0 or is_home
     }
   }
 
@@ -85,42 +126,83 @@ fn is_adjacent(row: [F64], from: F64, to: F64) -> Bool {
   not row.any(hz => from <= hz < to or to < hz < from)
 }
 
-// Links the peaks by the rules in NOTES.md. Each partial is a list of frames and frequencies.
-fn plainly_linked(rows: [List<F64>], max_gap: Int, max_glide: F64) -> List<List<(Int, F64)>> {
-  var partials = List<List<(Int, F64)>>()
+type Trail = List<(Int, F64)>  // These are a partial's frames and frequencies.
+
+fn plain_home(trail: Trail, frame: Int, window_frames: Size) -> F64? {
+  lately = trail.filter(point => point.0 >= frame - 2 * window_frames)
+  if lately.size < window_frames { none } else { lately.last_items(window_frames)[0].1 }
+}
+
+// Links the peaks by the rules in README.md and NOTES.md.
+fn plainly_linked(rows: [List<F64>], limits: Limits) -> List<Trail> {
+  var partials = List<Trail>()
   for frame, row in rows {
-    var free = copy row
-    loop {
-      var offers = List<(Int, F64, Int, F64)>()
-      for at, partial in partials {
-        (last_frame, last_hz) = partial[partial.size - 1]
-        for hz in free {
-          ratio = max(hz, last_hz) / min(hz, last_hz)
-          is_in_reach = ratio <= 2.0.pow(max_glide / 1200.0) and is_adjacent(row, last_hz, hz)
-          if is_in_reach and frame - 1 - max_gap <= last_frame < frame {
-            offers.push((-last_frame, ratio, at, hz))
+    homes = partials.map(partial => plain_home(partial, frame, limits.window_frames))
+    var wins = List<(Int, F64)>()
+    for is_returning in [false, true] {
+      loop {
+        var offers = List<(Int, F64, Int, F64)>()
+        for at, partial in partials {
+          (last_frame, last_hz) = partial[partial.size - 1]
+          if last_frame < frame - 1 - limits.max_gap or wins.any(win => win.0 == at) { continue }
+          from = if is_returning { homes[at] else continue } else { last_hz }
+          for hz in row {
+            ratio = max(hz, from) / min(hz, from)
+            is_in_reach = ratio <= 2.0.pow(limits.max_glide / 1200.0) and is_adjacent(row, from, hz)
+            rivals = wins.filter(win => win.1 == hz)
+            may_have = if is_returning {
+              (hz - from).abs() <= limits.max_home_hz and rivals.all(win => homes[win.0] is none)
+            } else {
+              rivals.is_empty()
+            }
+
+            if is_in_reach and may_have { offers.push((-last_frame, ratio, at, hz)) }
           }
         }
-      }
 
-      (_, _, winner, won_hz) = offers.min_by(offer => (offer.0, offer.1)) else break
-      partials[winner].push((frame, won_hz))
-      free.retain(hz => hz != won_hz)
+        (_, _, winner, won_hz) = offers.min_by(offer => (offer.0, offer.1)) else break
+        wins.retain(win => win.1 != won_hz)
+        wins.push((winner, won_hz))
+      }
     }
 
-    for hz in free { partials.push([(frame, hz)]) }
+    for (winner, hz) in wins { partials[winner].push((frame, hz)) }
+    for hz in row {
+      if not wins.any(win => win.1 == hz) { partials.push([(frame, hz)]) }
+    }
   }
 
   partials
 }
 
-test "peaks are linked as a plain model links them" (steps: List<List<Step>>, max_gap: Gap) {
-  max_glide = each(25.0, 50.0, 200.0)
-  rows = steps.map(row => Set.of(row).keys().sorted().map(step => 1000.0 + 12.0 * F64(step)))
+fn expect_plain_links(rows: [List<F64>], limits: Limits) {
   frames = frames_of(rows)
-  found = link_peaks(frames, Limits { max_gap, max_glide }).map(partial => {
+  found = link_peaks(frames, limits).map(partial => {
     partial.points.map(point => (Int(point.frame), peak_at(frames, point).hz))
   })
 
-  expect found == plainly_linked(rows, max_gap, max_glide)
+  expect found == plainly_linked(rows, limits)
+}
+
+type WindowFrames = Int where 2 <= it <= 4
+
+test "peaks are linked as a plain model links them" (
+  steps: List<List<Step>>,
+  max_gap: Gap,
+  window_frames: WindowFrames,
+) {
+  rows = steps.map(row => Set.of(row).keys().sorted().map(step => 1000.0 + 12.0 * F64(step)))
+  expect_plain_links(rows, limits_of(max_gap, each(25.0, 50.0, 200.0), window_frames))
+}
+
+// The lists above are seldom long enough for partials to find homes and lose them.
+test "so are longer runs of peaks, whether sparse or dense" (
+  seed: Int,
+  window_frames: WindowFrames,
+) {
+  var rng = random.new(seed)
+  density = 0.6 * rng.float()
+  pitches = List.filled_by(8, step => 1000.0 + 12.0 * F64(step))
+  rows = List.filled_by(30, _ => pitches.filter(_ => rng.float() < density))
+  expect_plain_links(rows, limits_of(rng.below(12), each(0.0, 25.0, 50.0, 200.0), window_frames))
 }
