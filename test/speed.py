@@ -1,0 +1,32 @@
+#!/usr/bin/env python3
+"""Checks how the time that the built program, $PROGRAM, takes grows with its input.
+
+Noise has the most peaks and partials. Each check compares the processor times of two runs, so that
+it doesn't depend on how fast or how busy the machine is.
+"""
+import os
+import random
+import subprocess
+import wave
+
+
+def cost(arguments, seconds):
+    """Returns the processor time that a command takes on this much noise."""
+    with wave.open("noise.wav", "wb") as out:
+        out.setparams((1, 2, 44100, 0, "NONE", ""))
+        out.writeframes(random.Random(1).randbytes(seconds * 44100 * 2))
+    command = [os.environ["PROGRAM"], *arguments.split(), "noise.wav"]
+    before = os.times().children_user
+    subprocess.run(command, stdout=subprocess.DEVNULL, check=True, timeout=120)
+    return os.times().children_user - before
+
+
+def moments(seconds):
+    """Asks for a chord in the middle of each step of 20 ms."""
+    return " ".join(f"--at {ms}ms" for ms in range(10, 1000 * seconds, 20))
+
+
+# Chords take about as long as a passage that's heard in the same frames.
+chords = cost(f"chords --ensemble flute,cello {moments(40)}", 40)
+passage = cost("passage --ensemble flute,cello --step 20ms", 40)
+assert chords < 2.5 * passage, (chords, passage)
