@@ -15,7 +15,8 @@ def cost(arguments, seconds):
     with wave.open("noise.wav", "wb") as out:
         out.setparams((1, 2, 44100, 0, "NONE", ""))
         out.writeframes(random.Random(1).randbytes(seconds * 44100 * 2))
-    command = [os.environ["PROGRAM"], *arguments.split(), "noise.wav"]
+    name, *options = arguments.split()
+    command = [os.environ["PROGRAM"], name, "noise.wav", *options]
     before = os.times().children_user
     subprocess.run(command, stdout=subprocess.DEVNULL, check=True, timeout=120)
     return os.times().children_user - before
@@ -30,3 +31,20 @@ def moments(seconds):
 chords = cost(f"chords --ensemble flute,cello {moments(40)}", 40)
 passage = cost("passage --ensemble flute,cello --step 20ms", 40)
 assert chords < 2.5 * passage, (chords, passage)
+
+
+def check_growth(arguments, seconds):
+    """Sixteen times the sound should take about 16 times as long, and far from 256 times."""
+    short, long = (cost(arguments.format(at=moments(n)), n) for n in [seconds, 16 * seconds])
+    assert long < 48 * short, (arguments, short, long)
+
+
+# Every command keeps in step with the recording, even if it's asked about all of it.
+for arguments in [
+    "partials --top 1000000",
+    "follow 1",
+    "passage --ensemble flute,cello --step 20ms --min-steps 5",
+    "passage --ensemble flute,cello --step 20ms --musicxml",
+    "chords --ensemble flute,cello {at}",
+]:
+    check_growth(arguments, 5)
