@@ -107,7 +107,8 @@ pub fn note_in(sound: Analysis, partial: Size, frame: Size) -> Note? {
 }
 
 // Returns a note for each partial that has a peak in this frame, the loudest first.
-fn sounding_notes(sound: Analysis, frame: Size) -> List<Note> {
+fn sounding_notes(sound: Analysis, by_frame: [List<Size>], frame: Size) -> List<Note> {
+  proved require sound.is_indexed_by(by_frame)
   claim every note in result { is_sounding(sound, frame, note) }
   claim every partial in sound.partials {
     every point in partial.points {
@@ -118,7 +119,15 @@ fn sounding_notes(sound: Analysis, frame: Size) -> List<Note> {
   }
 
   var notes = List<Note>()
-  for partial in 0..sound.partials.size {
+  for at, partial in by_frame[frame] {
+    invariant every seen in by_frame[frame][..at] {
+      seen < sound.partials.size and every point in sound.partials[seen].points {
+        if point.frame == frame {
+          any note in notes { note.point == point }
+        }
+      }
+    }
+
     if note_in(sound, partial, frame) is some(note) { notes.push(note) }
   }
 
@@ -216,8 +225,14 @@ fn passes_over(sound: Analysis, parts: [Note?], ensemble: [Instrument], wanted: 
   has_room
 }
 
-// Returns none if the recording has ended by then.
-pub fn chord_at(sound: Analysis, moment: Length, ensemble: [Instrument]) -> Chord? {
+// Returns none if the recording has ended by then. `by_frame` is `sound.partials_by_frame()`.
+pub fn chord_at(
+  sound: Analysis,
+  by_frame: [List<Size>],
+  moment: Length,
+  ensemble: [Instrument],
+) -> Chord? {
+  proved require sound.is_indexed_by(by_frame)
   claim (result is none) == sound.has_ended_by(moment)
   claim if result is some(chord) { sound.is_nearest_frame(chord.frame, moment) }
   claim if result is some(chord) { is_playable(chord.parts, ensemble) }
@@ -244,7 +259,7 @@ pub fn chord_at(sound: Analysis, moment: Length, ensemble: [Instrument]) -> Chor
   }
 
   frame = try sound.frame_at(moment)
-  candidates = sounding_notes(sound, frame)
+  candidates = sounding_notes(sound, by_frame, frame)
   parts = orchestrate(candidates, ensemble)
 
   // The assignment library claims nothing about its choices, so the last claim rests on this check.

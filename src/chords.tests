@@ -4,7 +4,8 @@ import ./spectrum { Peak }
 
 // Gives each instrument's note or a dash, and then the captured share in percent.
 fn played(analyzed: Analysis, moment: Length, ensemble: Str) -> Text {
-  chord = chord_at(analyzed, moment, instruments.parse_ensemble(ensemble)) else return "ended"
+  players = instruments.parse_ensemble(ensemble)
+  chord = chord_at(analyzed, analyzed.partials_by_frame(), moment, players) else return "ended"
   names = chord.parts.map(part => part.map(note => pitch.name(note.pitch)) else "-")
   "{names.join(" ")} {(100.0 * chord.share_of(analyzed)).round()}"
 }
@@ -50,7 +51,8 @@ test "a partial gives no note before its birth, during a gap or after its end" {
 
 test "the last check notices a needless rest, and a quieter note in place of a louder" {
   analyzed = triad()
-  [a4, a2, _] = sounding_notes(analyzed, 10) else panic("a triad has three notes")
+  by_frame = analyzed.partials_by_frame()
+  [a4, a2, _] = sounding_notes(analyzed, by_frame, 10) else panic("a triad has three notes")
   ensemble = instruments.parse_ensemble("cello,tuba")
   expect passes_over(analyzed, [none, none], ensemble, a4)
   expect passes_over(analyzed, [a2, none], ensemble, a4)
@@ -190,7 +192,8 @@ test "the chords of noise capture as much as any could" (seed: Int, ranges: Rang
     Instrument { ..small, lowest: 204 + small.lowest, highest: 204 + small.highest }
   })
 
-  chord = chord_at(analyzed, 10ms, ensemble) else panic("this moment is in the recording")
+  by_frame = analyzed.partials_by_frame()
+  chord = chord_at(analyzed, by_frame, 10ms, ensemble) else panic("this moment is in the recording")
   frame = analyzed.frames[1]
   expect chord.share_of(analyzed)
     .is_near(most_peak_power(frame.peaks, ensemble) / frame.power, 1e-12)
@@ -204,8 +207,10 @@ test "a note is played even if that pushes the others to the ends of the widest 
 test "a chord never captures more than there is" (seed: Int) {
   analyzed = analysis.analyze(noise(8ms, seed), Settings { window: 8ms, hop: 4ms, min_length: 0s })
   ensemble = List.filled(12, Instrument { name: "x", lowest: 24, highest: 263 })
+  by_frame = analyzed.partials_by_frame()
   for frame in 0..analyzed.frames.size {
-    chord = chord_at(analyzed, 4ms * frame, ensemble) else panic("each frame is at a moment")
+    chord =
+      chord_at(analyzed, by_frame, 4ms * frame, ensemble) else panic("each frame is at a moment")
     expect 0.0 < chord.share_of(analyzed) <= 1.0 + 1e-12
   }
 }

@@ -76,8 +76,9 @@ fn read_ensemble(list: Str) -> List<Instrument> {
 fn score(file: cli.FileOrDash, scoring: Scoring, settings: Settings) -> Text {
   ensemble = read_ensemble(scoring.ensemble)
   sound = analyze_file(file, settings)
+  by_frame = sound.partials_by_frame()
   printed = scoring.moments.map(moment => {
-    chord = chords.chord_at(sound, moment, ensemble) else fail Refusal {
+    chord = chords.chord_at(sound, by_frame, moment, ensemble) else fail Refusal {
       message: "--at {moment} is past the recording's end, at {sound.length()}",
     }
 

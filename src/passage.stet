@@ -93,7 +93,6 @@ fn choose_chords(
     new_note_lasts(sound, timeline, result, min_steps, player, start, at)
   }
 
-  // Searching all the partials at each step would take quadratic time on a long, noisy recording.
   sounding = sound.partials_by_frame()
   var chosen = List<Chord>(), before = List<Note?>()
   for at, step in timeline {
