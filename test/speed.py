@@ -32,6 +32,10 @@ chords = cost(f"chords --ensemble flute,cello {moments(40)}", 40)
 passage = cost("passage --ensemble flute,cello --step 20ms", 40)
 assert chords < 2.5 * passage, (chords, passage)
 
+# With no glide, each peak of noise is a partial of its own, and a long gap keeps them all waiting.
+rigid, gliding = (cost(f"partials --gap 1h --glide {cents}", 10) for cents in [0, 50])
+assert rigid < 10 * gliding, (rigid, gliding)
+
 
 def check_growth(arguments, seconds):
     """Sixteen times the sound should take about 16 times as long, and far from 256 times."""
