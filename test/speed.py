@@ -37,10 +37,10 @@ rigid, gliding = (cost(f"partials --gap 1h --glide {cents}", 10) for cents in [0
 assert rigid < 10 * gliding, (rigid, gliding)
 
 
-def check_growth(arguments, seconds):
-    """Sixteen times the sound should take about 16 times as long, and far from 256 times."""
-    short, long = (cost(arguments.format(at=moments(n)), n) for n in [seconds, 16 * seconds])
-    assert long < 48 * short, (arguments, short, long)
+def check_growth(arguments, seconds, factor):
+    """The time should grow by about the factor that the sound does, and not by its square."""
+    short, long = (cost(arguments.format(at=moments(n)), n) for n in [seconds, factor * seconds])
+    assert long < 3 * factor * short, (arguments, short, long)
 
 
 # Every command keeps in step with the recording, even if it's asked about all of it.
@@ -51,4 +51,9 @@ for arguments in [
     "passage --ensemble flute,cello --step 20ms --musicxml",
     "chords --ensemble flute,cello {at}",
 ]:
-    check_growth(arguments, 5)
+    check_growth(arguments, seconds=5, factor=16)
+
+# So does linking, however many silent partials are waiting and however near a peak has to come.
+for gap in ["200ms", "1h"]:
+    for glide in [0, 0.01, 1, 50, 10000]:
+        check_growth(f"partials --gap {gap} --glide {glide}", seconds=3, factor=6)
