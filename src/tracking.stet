@@ -1,4 +1,5 @@
 // Links the peaks of successive frames into partials.
+import ./faded { Faded }
 import ./spectrum { Frame, Peak }
 
 // Names a peak by its frame and its position among that frame's peaks.
@@ -82,6 +83,14 @@ fn Partial.home_at(self, frame: Size, window_frames: Size) -> Point? {
   if frame - home.frame <= 2 * window_frames { home } else { none }
 }
 
+// A partial that's been silent for this long has no home, and gets a peak only if no partial that's
+// been heard since wants it.
+fn Partial.has_faded_by(self, frame: Size, window_frames: Size) -> Bool {
+  @silence_before(frame) > window_frames
+}
+
+fn Partial.last_hz(self, frames: [Frame]) -> F64 { peak_at(frames, @last()).hz }
+
 // Offers each seeker the peaks just below and just above its `origin`, if they're near enough, and
 // returns the best links first. Partials that were heard most recently go first, so that a faded
 // one can't steal a peak from a tone that glides past it.
@@ -139,6 +148,34 @@ fn go_on(
   }
 
   waiting.filter_map(partial => partial)
+}
+
+// Gives faded partials the peaks that are still free, and returns those that got one.
+fn revive(
+  edit owners: [Size?],
+  frames: [Frame],
+  frame: Size,
+  partials: [Partial],
+  edit silent: Faded,
+  limits: Limits,
+) -> List<Size> {
+  free = List.filled_by(owners.size, peak => peak).filter(peak => owners[peak] is none)
+  var nearby = free.flat_map(peak => silent.near(frames[frame].peaks, peak, limits.max_glide))
+  nearby.sort()
+  nearby.dedup()
+  var seekers = List<Size>()
+  for partial in nearby {
+    if partials[partial].can_take_peak_in(frame, limits.max_gap) {
+      seekers.push(partial)
+    } else {
+      silent.remove(partials[partial].last_hz(frames), partial)
+    }
+  }
+
+  _ = go_on(edit owners, frames, frame, partials, seekers, limits)
+  revived = free.filter_map(peak => owners[peak])
+  for partial in revived { silent.remove(partials[partial].last_hz(frames), partial) }
+  revived
 }
 
 // Gives the seekers peaks that are near their homes, even if a partial with no home had those.
@@ -206,16 +243,29 @@ pub fn link_peaks(frames: [Frame], limits: Limits) -> List<Partial> {
   claim peak_total(result) == frames.sum(frame => frame.peaks.size)
 
   var partials = List<Partial>()
-  var open = List<Size>()  // These are the partials that may still go on.
+
+  // A partial that may still go on is in `silent` if it has faded, and otherwise in `open`.
+  var open = List<Size>(), silent = Faded()
   for frame in 0..frames.size {
     open.retain(partial => partials[partial].can_take_peak_in(frame, limits.max_gap))
+    for partial in open {
+      if partials[partial].has_faded_by(frame, limits.window_frames) {
+        silent.add(partials[partial].last_hz(frames), partial)
+      }
+    }
+
+    open.retain(partial => not partials[partial].has_faded_by(frame, limits.window_frames))
+
     var owners: List<Size?> = List.filled(frames[frame].peaks.size, none)
     lost = go_on(edit owners, frames, frame, partials, open, limits)
+    revived = revive(edit owners, frames, frame, partials, edit silent, limits)
     return_home(edit owners, frames, frame, partials, lost, limits)
 
     first_born = partials.size
     add_frame(edit partials, frames, frame, owners, limits.max_gap)
     for partial in first_born..partials.size { open.push(partial) }
+    open.append(revived)
+    open.sort()  // The first born wins a tie.
   }
 
   partials

@@ -206,3 +206,14 @@ test "so are longer runs of peaks, whether sparse or dense" (
   rows = List.filled_by(30, _ => pitches.filter(_ => rng.float() < density))
   expect_plain_links(rows, limits_of(rng.below(12), each(0.0, 25.0, 50.0, 200.0), window_frames))
 }
+
+test "a long-silent partial resumes at the very edge of the glide, and no further" (
+  from: u16,
+  to: u16,
+) {
+  (last_hz, next_hz) = (30.0 + F64(from) / 3.0, 30.1 + F64(to) / 3.0)
+  cents = 1200.0 * (next_hz / last_hz).log2().abs()
+  frames = frames_of([[last_hz], [], [], [], [], [], [], [next_hz]])
+  expect link_peaks(frames, limits_of(6, each(cents, F64.infinity()))).size == 1
+  expect link_peaks(frames, limits_of(6, cents * (1.0 - 1e-12))).size == 2
+}
