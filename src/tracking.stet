@@ -111,14 +111,15 @@ fn propose_links(
     silent_frames = partials[partial].silence_before(frame)
     above = peaks.partition_point(peak => peak.hz < hz)
     for peak in max(above - 1, 0)..min(above + 1, peaks.size) {
+      if (peaks[peak].hz - hz).abs() > max_hz { continue }
       cents = 1200.0 * (peaks[peak].hz / hz).log2().abs()
-      if cents <= max_cents and (peaks[peak].hz - hz).abs() <= max_hz {
-        links.push(Link { seeker, peak, silent_frames, cents })
-      }
+      if cents <= max_cents { links.push(Link { seeker, peak, silent_frames, cents }) }
     }
   }
 
-  links.sort_by(link => (link.silent_frames, link.cents))
+  // Two stable sorts by integers are faster than one by a pair. The cents' bits sort as they do.
+  links.sort_by_int(link => Int(link.cents.bits()))
+  links.sort_by_int(link => link.silent_frames)
   links
 }
 
