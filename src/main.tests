@@ -528,3 +528,12 @@ test "a pause beyond the gap ends a note, and so does a leap" with scenarios {
       """)
   })
 }
+
+test "a full file whose data size is given as 0 is cut short" with scenarios {
+  var file = three_tones()
+  for at in 40..44 { file[at] = 0 }
+  with_tool(() => {
+    scenarios.write_file("zero.wav", file)
+    expect run_command("partials zero.wav") == refused("zero.wav: the file is cut short")
+  })
+}
