@@ -106,6 +106,9 @@ fn find_chunk(chunks: [u8], name: Str) -> [u8] {
 }
 
 pub fn decode(file: [u8]) -> Recording {
+  // No setting could analyze a file that gives no samples, so the fault has to be named here.
+  claim if succeeds { result.size() >= 1 }
+
   if file.size < 12 or not file.starts_with("RIFF") or not file[8..].starts_with("WAVE") {
     fail Problem.not_wav
   }
