@@ -26,6 +26,7 @@
 ## Other rules
 - The samples arrive as an uncompressed WAV file. Its header may give the data's size as 0xFFFFFFFF,
   for unknown. One with another stand-in, as some programs write to a pipe, is refused as cut short.
+  So is any data size of 0, even if the format is wrong too, and an unknown size with no data after it.
 - A partial is sounding only if it has a peak in the frame, so not during a gap that it resumes from.
 - The gap and `--min-length` are counted in frames, each of which is one hop of silence or of sound.
   Frames reach into a pause from both sides, so with the defaults a pause of 140 ms may be bridged,

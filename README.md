@@ -126,6 +126,7 @@ partial is only tested, and only holds within the limit above. If a louder tone 
 its note may end early, even with `--min-steps`, or be struck again.
 
 Proved, for any recording, settings and ensemble, of every run that finishes:
+- A WAV file that gives no samples is never accepted.
 - A recording is never refused for its settings if the frames overlap and fit in it. The window and
   the hop are those that were asked for, rounded down to whole samples.
 - A peak belongs to at most one partial, and linking loses none. A partial is dropped afterward only

@@ -115,5 +115,6 @@ pub fn decode(file: [u8]) -> Recording {
 
   format = find_chunk(file[12..], "fmt ") catch _ { fail Problem.cut_short }
   samples = find_chunk(file[12..], "data") catch _ { fail Problem.cut_short }
+  if samples.is_empty() { fail Problem.cut_short }
   read_samples(samples, read_format(format))
 }

@@ -54,7 +54,11 @@ test "what's written is read back, in any encoding, channels and rate" (
   }
 
   file = wav_file(format_fields(tag, bits, channel_count, rate), samples)
-  expect decode(file) == Recording { rate, channels }
+  if numbers.is_empty() {
+    expect decode(file) fails :cut_short
+  } else {
+    expect decode(file) == Recording { rate, channels }
+  }
 }
 
 test "other chunks are skipped, with their padding" {
@@ -76,6 +80,7 @@ test "an extensible header gives its tag further on" {
 test "data of unknown size runs to the end of the file" {
   file = riff(concat([chunk("fmt ", format_fields(1, 8)), "data", [255, 255, 255, 255, 0, 64]]))
   expect decode(file).channels == [[-1.0, -0.5]]
+  expect decode(file[..file.size - 2]) fails :cut_short
 }
 
 test "each kind of bad file is named" {
@@ -84,12 +89,12 @@ test "each kind of bad file is named" {
   expect decode(riff(chunk("fmt ", format_fields(1, 8)))) fails :cut_short
   expect decode(wav_file(format_fields(1, 8), [1, 2, 3, 4])[..46]) fails :cut_short
   expect mono(1, 16, [1, 2, 3]) fails :cut_short
-  expect mono(2, 8, []) fails :unsupported
+  expect mono(2, 8, [0]) fails :unsupported
   expect mono(3, 32, F32.nan().bits().le_bytes()) fails :bad_sample
   expect mono(3, 64, F64.max_value().bits().le_bytes()) fails :bad_sample
-  expect decode(wav_file([1, 0], [])) fails :bad_header
-  expect decode(wav_file(format_fields(1, 8, channels: 0), [])) fails :bad_header
-  expect decode(wav_file(format_fields(1, 8, rate: 0), [])) fails :bad_header
+  expect decode(wav_file([1, 0], [0])) fails :bad_header
+  expect decode(wav_file(format_fields(1, 8, channels: 0), [0])) fails :bad_header
+  expect decode(wav_file(format_fields(1, 8, rate: 0), [0])) fails :bad_header
 }
 
 test "a big-endian file, a padded sample or a fault in a later channel isn't misread" {
