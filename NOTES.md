@@ -1,10 +1,7 @@
 # Notes
 
 ## Open questions about the spec
-- **Should `--min-steps` hold a note whose own partial has stopped, or glided more than 50 cents
-  away?** Here it doesn't, since rule 4 outranks it: the note ends early, and its player is free in
-  that step. So a score can still have notes of under N steps. The alternative is to relax rule 4, and
-  write a pitch that's no longer in the sound.
+None.
 
 ## Rules that must always hold
 1. A peak belongs to at most one partial.
@@ -22,6 +19,8 @@
 11. `--min-steps 1`, the default, has no effect on any result.
 12. A steady tone stays one partial when a beat or another tone's entry disturbs it for a moment,
     within the limit that README.md gives.
+13. A note ends before `--min-steps` if its own partial stops, or glides more than 50 cents away. Its
+    player is free in that step.
 
 ## Other rules
 - The samples arrive as an uncompressed WAV file. Its header may give the data's size as 0xFFFFFFFF,
@@ -31,7 +30,8 @@
 - The gap and `--min-length` are counted in frames, each of which is one hop of silence or of sound.
   Frames reach into a pause from both sides, so with the defaults a pause of 140 ms may be bridged,
   and a loud blip of 30 ms passes for 100 ms.
-- A tone isn't silent while hiss at its pitch has peaks above the floor, however long that lasts.
+- A tone isn't silent while hiss at its pitch has peaks above the floor, however long that lasts. The
+  hiss's own partials are scored like any others.
 - Within half a window of an end, a chord is that of the nearest whole frame, under the time that was
   asked for. So the chord at 0s can have a note that only begins at 80 ms.
 - What a chord captures is the share of its frame's power that lies in the partials its notes come

@@ -119,6 +119,17 @@ double bass's lowest E. Lower tones drift, so that 27.5 Hz is listed as 27.56. U
 27 Hz, they can't be measured and are left out, as are those within 27 Hz of half the sample rate.
 They still count as sound that isn't captured. `--window 200ms` is good down to 20 Hz.
 
+## Where a result can mislead
+
+- Tones that are too close for the window can come out as one note between them, or as rests. C3 with
+  D3 is scored as a C#3 that captures all of the sound. Try a longer `--window`.
+- A second strike of a ringing tone is tied over, and only its dynamic shows it.
+- A slurred semitone may be listed as one partial, and so may any step of under 25 Hz, which the frames
+  can blur into a glide. A wide vibrato may be scored as several notes, even with `--min-steps`.
+- One tone's attack can raise another's dynamic.
+- Data of unknown size runs to the file's end, so a chunk after it is read as samples, and can drown
+  the sound. Some programs give the size as unknown when they write a WAV file to a pipe.
+
 ## What's proved and what's tested
 
 These rules are about partials as the program finds them. That one tone in the sound stays one
@@ -183,4 +194,5 @@ Only tested:
 - The levels and dynamics of a passage's notes.
 - That the score and the table agree, by reading the score back with an XML parser. It hasn't been
   checked against the MusicXML schema, or opened in a notation program.
+- That the time taken grows roughly in step with the recording, even with many moments or a long gap.
 - All that's printed.

@@ -1,5 +1,8 @@
 # Reviews
 
+The four bugs below have been fixed. The owner has settled the ten questions as the program answers
+them.
+
 ## 2027-01-08, at acf7330
 
 One bug was found. All the sounds were synthetic, and no score was opened in a notation program.
