@@ -217,8 +217,6 @@ fn add_frame(
   claim peak_total(partials) == peak_total(old partials) + frames[frame].peaks.size
 
   for peak in 0..frames[frame].peaks.size {
-    invariant peak_total(partials) == peak_total(old partials) + peak
-    invariant is_valid_before(partials, frames, frame + 1, max_gap)
     invariant every partial in partials {
       every point in partial.points {
         if point.frame == frame { point.peak < peak }
