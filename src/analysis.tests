@@ -298,3 +298,10 @@ test "a low whole tone can look like a glide, which a smaller --glide tells apar
   expect analyze(recording, Settings {}).partials.size == 1
   expect mean_frequencies(analyze(recording, Settings { glide: 25.0 })) == [132.0, 118.0]
 }
+
+test "a home lies a whole window back, and reaches one cycle a frame" {
+  usual = limits_of(Framing { window: 4410, hop: 441 }, 44_100, 5, 50.0)
+  long = limits_of(Framing { window: 1600, hop: 240 }, 8000, 3, 50.0)
+  expect (usual.window_frames, usual.max_home_hz) == (10, 10.0)
+  expect (long.window_frames, long.max_home_hz) == (7, 5.0)
+}
