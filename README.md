@@ -58,8 +58,9 @@ and a full-scale sine is 0 dB.
      1.000  ~C5 mf  ~C4 f     ~D#4 f   ~C3 f     99.0%
      1.500  ~C5 mp  ~C4 f     ~D#4 f   ~C3 f     99.5%
 
-A `~` marks a held note. A partial keeps its written pitch while it's within 50 cents of it. The
-loudest 6 dB that are played are ff, and each further 6 dB is the next dynamic, down to ppp.
+A `~` marks a held note. A partial keeps its written pitch while it's within 50 cents of it. A level
+less than 6 dB below the highest that's played is ff. Each further 6 dB gives f, mf, mp, p and pp, and
+anything lower is ppp.
 
 | Option | Default | What it sets |
 |-|-|-|
@@ -96,8 +97,10 @@ settings.
 A frame blurs time by up to half a window each way, and one that straddles a sudden attack blurs
 pitch too. So for the chord of a strike in the middle of a recording, ask for half a window after it.
 The click of a sudden start or stop can also add to the `peak dB` and the energy of a faint partial
-that's near a loud one. A moment within half a window of an end gets the first or last whole frame,
-so the chord at 0s is really that of half a window in.
+that's near a loud one. Frames within half a window of an end repeat the first or last whole frame,
+so the chord at 0s is really that of half a window in, and can have a note that only begins at 80 ms.
+Frames also reach into a pause from both sides, so with the defaults a pause of 140 ms may be bridged,
+and a loud blip of 30 ms passes for 100 ms.
 
 The lull in a beat, or another tone's attack, can pull a steady tone's peak off its pitch for a few
 frames. So **a partial that loses its way may return to its pitch of a window ago.** That pitch is
@@ -111,8 +114,8 @@ it's silent or hidden for longer, it may come back as a new partial. That's like
 200 Hz, where 50 cents are only a few Hz, and `--gap 100ms` may then help. A leap to another note
 starts a new partial, but a note that's left and taken up again within the limit is tied over.
 
-Hiss that reaches above the floor makes partials of its own, and can prolong a real one or carry it
-across a pause. For a noisy recording, try `--floor 40`.
+Hiss that reaches above the floor makes partials of its own, which are scored like any others. It can
+also prolong a real one, or carry it across a pause of any length. For a noisy recording, try `--floor 40`.
 
 A frame has to hold four cycles of a tone, so the default window is good down to 40 Hz, just below a
 double bass's lowest E. Lower tones drift, so that 27.5 Hz is listed as 27.56. Under 2.7 cycles, or
