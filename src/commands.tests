@@ -4,7 +4,7 @@ import ./main
 import ./sounds { samples_of, sine }
 import ./wav_files { format_fields, wav_file }
 
-// These are the owner's examples: short sounds of 8 bits, at 2,400 Hz.
+// The README.md in this folder says what each of the owner's recordings holds.
 const recordings = embed "../test/recordings/"
 
 // The machine has the owner's recordings, tones.wav, silence.wav and notes.txt.

@@ -20,10 +20,38 @@ test "partials lists the strongest first" with scenarios {
   })
 }
 
+test "--top cuts the listing short, and the last line counts what is shown" with scenarios {
+  with_tool(() => {
+    expect run_command("partials chime.wav --top 3 --floor 40") == printed("""
+      rank      Hz  note  cents  from s   to s  peak dB  energy
+         1  320.22  D#+4      0   0.000  1.500    -19.0   41.4%
+         2  258.98  C4      -18   0.000  1.500    -23.2   19.8%
+         3  523.98  C5       +2   0.000  1.500    -19.0   19.2%
+      3 of 5 partials, with 80.3% of the sound's energy
+      """)
+  })
+}
+
 test "twenty partials are listed by default" with scenarios {
   with_tool(() => {
     rows = rows_of("partials - --min-length 0s", wav_of(noise(100ms, 1).channels[0]))
     expect rows.size == 22 and rows[21].starts_with("20 of ")
+  })
+}
+
+test "a pause parts two tolls of one tone, unless --gap bridges it" with scenarios {
+  with_tool(() => {
+    expect run_command("partials tolls.wav --floor 30") == printed("""
+      rank      Hz  note  cents  from s   to s  peak dB  energy
+         1  331.04  E4       +7   0.770  1.500    -10.1   71.0%
+         2  330.02  E4       +2   0.000  0.520    -12.6   28.7%
+      2 of 2 partials, with 99.8% of the sound's energy
+      """)
+    expect run_command("partials tolls.wav --floor 30 --gap 300ms") == printed("""
+      rank      Hz  note  cents  from s   to s  peak dB  energy
+         1  330.74  E4       +6   0.000  1.500    -10.1   99.8%
+      1 of 1 partial, with 99.8% of the sound's energy
+      """)
   })
 }
 

@@ -1,6 +1,8 @@
 // Runs `passage`, which scores a stretch of a recording step by step.
-import server/scenarios { run_command }
+import server/scenarios { CommandResult, run_command }
 import ./commands { printed, refused, with_tool }
+
+const chime_score: Str = embed "../test/expected/chime.musicxml"
 
 // Which notes are held, and by whom.
 
@@ -259,6 +261,14 @@ test "--musicxml prints a score in place of the table" with scenarios {
     xml = run_command("passage takeover.wav --ensemble violin --step 250ms --musicxml").stdout
     expect xml.starts_with("<?xml ") and xml.ends_with("</score-partwise>\n")
     expect xml.contains(`<sound tempo="240"/>`) and xml.count("<measure ") == 2
+  })
+}
+
+test "a chime's score has each player's notes, ties and dynamics" with scenarios {
+  with_tool(() => {
+    expect run_command(
+      "passage chime.wav --ensemble flute,cello --step 250ms --floor 40 --musicxml"
+    ) == CommandResult { stdout: chime_score }
   })
 }
 

@@ -80,8 +80,10 @@ def compare(file, ensemble, step_ms, *options):
     return len(rows)
 
 
-for recording in sorted((HERE / "recordings").iterdir()):
-    for step_ms in [20, 70, 300, 1500]:
+for recording in sorted((HERE / "recordings").glob("*.wav")):
+    with wave.open(str(recording)) as sound:
+        length_ms = 1000 * sound.getnframes() // sound.getframerate()
+    for step_ms in [20, 70, 300, min(1500, length_ms)]:
         compare(recording, "flute,<'Tom' & \"Zoë\">=G#4:A+4,cello", step_ms, "--floor", "46")
     compare(recording, "flute,clarinet", 250, "--floor", "30", "--min-steps", "3")
 
