@@ -1,12 +1,9 @@
 #!/usr/bin/env python3
-"""Runs the built program, $PROGRAM, on ringing tones that a beat or a louder tone disturbs."""
+"""Runs the built program on ringing tones that a beat or a louder tone disturbs."""
 import math
-import os
 import struct
-import subprocess
-import wave
 
-RATE = 44100
+from helpers import RATE, rows, write_wav
 
 
 def sine(hz, time):
@@ -15,25 +12,16 @@ def sine(hz, time):
 
 def record(seconds, sound):
     samples = (round(32767 * sound(at / RATE)) for at in range(seconds * RATE))
-    with wave.open("sound.wav", "wb") as out:
-        out.setparams((1, 2, RATE, 0, "NONE", ""))
-        out.writeframes(b"".join(struct.pack("<h", sample) for sample in samples))
-
-
-def run(arguments):
-    """Returns the words of each line that the program prints below its heading."""
-    command = [os.environ["PROGRAM"], *arguments.split()]
-    output = subprocess.run(command, stdout=subprocess.PIPE, check=True).stdout
-    return [line.split() for line in output.decode().splitlines()[1:]]
+    write_wav("sound.wav", b"".join(struct.pack("<h", sample) for sample in samples))
 
 
 def notes(options):
-    return [row[1] for row in run(f"passage sound.wav {options}")]
+    return [row[1] for row in rows(f"passage sound.wav {options}")[1:]]
 
 
 modes = [(131, 0.2), (132.5, 0.19), (524, 0.2)]
 record(5, lambda time: math.exp(-time / 4) * sum(level * sine(hz, time) for hz, level in modes))
-listed = run("partials sound.wav")[:-1]
+listed = rows("partials sound.wav")[1:-1]
 assert [row[2] for row in listed] == ["C3", "C5"], listed
 assert round(float(listed[0][7].rstrip("%"))) == 66, listed
 assert notes("--ensemble cello --from 500ms --min-steps 9") == ["C3"] + ["~C3"] * 8
@@ -45,6 +33,6 @@ for player, (held, held_hz, quiet), (entering, entering_hz, loud) in [
     for phase_origin in [0, 1]:
         record(3, lambda time: quiet * sine(held_hz, time)
                + (loud * sine(entering_hz, time - phase_origin) if time >= 1 else 0))
-        listed = run("partials sound.wav")[:-1]
+        listed = rows("partials sound.wav")[1:-1]
         assert [row[2] for row in listed] == [entering, held], listed
         assert notes(f"--ensemble {player} --min-steps 6") == [held] + [f"~{held}"] * 5

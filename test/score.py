@@ -1,23 +1,16 @@
 #!/usr/bin/env python3
 """Reads the built program's scores with a real XML parser, and compares them with its tables."""
-import os
 import pathlib
-import random
 import re
-import subprocess
-import sys
+import shlex
 import wave
 from xml.etree import ElementTree
 
-HERE = pathlib.Path(__file__).resolve().parent
+from helpers import PROJECT, example_bell, run, write_noise
+
 BEATS = {("quarter", 0): 1, ("half", 0): 2, ("half", 1): 3, ("whole", 0): 4}
 ALTERS = {"natural": 0, "quarter-sharp": 0.5, "sharp": 1, "three-quarters-sharp": 1.5}
 SIGNS = {0: "", 0.5: "+", 1: "#", 1.5: "#+"}
-
-
-def run(arguments):
-    command = [os.environ["PROGRAM"], "passage", *arguments]
-    return subprocess.run(command, stdout=subprocess.PIPE, check=True).stdout
 
 
 def ends(note, path):
@@ -66,9 +59,11 @@ def read_part(part):
 
 def compare(file, ensemble, step_ms, *options):
     """Returns the number of steps."""
-    arguments = [file, "--ensemble", ensemble, "--step", f"{step_ms}ms", *options]
-    header, *rows = [re.split("  +", line.strip()) for line in run(arguments).decode().splitlines()]
-    score = ElementTree.fromstring(run([*arguments, "--musicxml"]))
+    arguments = shlex.join(
+        ["passage", str(file), "--ensemble", ensemble, "--step", f"{step_ms}ms", *options])
+    table = run(arguments).stdout.decode()
+    header, *rows = [re.split("  +", line.strip()) for line in table.splitlines()]
+    score = ElementTree.fromstring(run(f"{arguments} --musicxml").stdout)
     listed, parts = score.findall("part-list/score-part"), score.findall("part")
     assert score.tag == "score-partwise"
     assert [entry.findtext("part-name") for entry in listed] == header[1:-1]
@@ -80,21 +75,18 @@ def compare(file, ensemble, step_ms, *options):
     return len(rows)
 
 
-for recording in sorted((HERE / "recordings").glob("*.wav")):
+for recording in sorted((PROJECT / "test" / "recordings").glob("*.wav")):
     with wave.open(str(recording)) as sound:
         length_ms = 1000 * sound.getnframes() // sound.getframerate()
     for step_ms in [20, 70, 300, min(1500, length_ms)]:
         compare(recording, "flute,<'Tom' & \"Zoë\">=G#4:A+4,cello", step_ms, "--floor", "46")
     compare(recording, "flute,clarinet", 250, "--floor", "30", "--min-steps", "3")
 
-with open("bell.wav", "wb") as bell:
-    subprocess.run([sys.executable, HERE.parent / "examples" / "bell.py"], stdout=bell, check=True)
+pathlib.Path("bell.wav").write_bytes(example_bell())
 assert compare("bell.wav", "flute,clarinet,violin,cello", 130) == 38
 
-# Noise has the most partials, and every kind of note. These are its shortest steps.
-with wave.open("noise.wav", "wb") as out:
-    out.setparams((1, 2, 44100, 0, "NONE", ""))
-    out.writeframes(random.Random(1).randbytes(60 * 44100 * 2))
+# Noise gives every kind of note. These are its shortest steps.
+write_noise("noise.wav", seconds=60)
 assert compare("noise.wav", "piccolo,clarinet,horn,violin,cello", 20) == 3000
 assert compare("noise.wav", "piccolo,clarinet,horn,violin,cello", 20, "--min-steps", "5") == 3000
 orchestra = ",".join(["piccolo", "horn", "violin", "cello"] * 25)

@@ -1,24 +1,21 @@
 #!/usr/bin/env python3
-"""Checks how the time that the built program, $PROGRAM, takes grows with its input.
+"""Checks how the time that the built program takes grows with its input.
 
-Noise has the most peaks and partials. Each check compares the processor times of two runs, so that
-it doesn't depend on how fast or how busy the machine is.
+Each check compares the processor times of two runs, so that it doesn't depend on how fast or how
+busy the machine is.
 """
 import os
-import random
 import subprocess
-import wave
+
+from helpers import run, write_noise
 
 
 def cost(arguments, seconds):
     """Returns the processor time that a command takes on this much noise."""
-    with wave.open("noise.wav", "wb") as out:
-        out.setparams((1, 2, 44100, 0, "NONE", ""))
-        out.writeframes(random.Random(1).randbytes(seconds * 44100 * 2))
-    name, *options = arguments.split()
-    command = [os.environ["PROGRAM"], name, "noise.wav", *options]
+    write_noise("noise.wav", seconds)
+    name, options = arguments.split(maxsplit=1)
     before = os.times().children_user
-    subprocess.run(command, stdout=subprocess.DEVNULL, check=True, timeout=120)
+    run(f"{name} noise.wav {options}", stdout=subprocess.DEVNULL, timeout=120)
     return os.times().children_user - before
 
 
