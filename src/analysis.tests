@@ -1,4 +1,4 @@
-import ./sounds { noise, sine, sound, steady_tone }
+import ./sounds { gliding_sine, noise, sine, sound, steady_tone }
 
 fn mean_frequencies(analysis: Analysis) -> List<F64> {
   analysis.partials.map(partial => analysis.mean_hz(partial).round())
@@ -81,7 +81,7 @@ test "a steady tone from 40 Hz up is found within 0.03 Hz" (place: u16, phase: u
 }
 
 // Any nearer to 0 Hz or to half the rate, and a tone's peak runs into that of its mirror image.
-test "so are the lowest and the highest of those tones, in any phase" {
+test "a tone 40 Hz from 0 or from half the rate is found within 0.03 Hz, in any phase" {
   rate = each(usual_rates)
   hz = each(40.0, F64(rate) / 2.0 - 40.0)
   for eighths in 0..4 { expect_true_pitch(100ms, rate, hz, F64(eighths) / 8.0) }
@@ -143,8 +143,7 @@ test "the allowed gap is never rounded up" {
 
 // Counts the partials of a tone that rises by this many cents in each hop of 10 ms.
 fn partials_in_sweep(cents: F64, settings: Settings) -> Int {
-  growth = 2.0.ln() * cents / 12.0  // The frequency is 1000 * exp(growth * time).
-  recording = sound(120ms, time => sine(1000.0, (growth * time).exp() / growth))
+  recording = sound(120ms, time => gliding_sine(1000.0, 100.0 * cents, time))
   analyze(recording, Settings { ..settings, min_length: 0s }).partials.size
 }
 

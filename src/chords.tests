@@ -1,4 +1,5 @@
 import ./analysis { Settings }
+import ./ensembles { Low, Ranges, ensemble_of, high_in_noise }
 import ./sounds { noise, sine, sound }
 import ./spectrum { Peak }
 
@@ -49,7 +50,7 @@ test "a partial gives no note before its birth, during a gap or after its end" {
     == ["- 0", "A4 100", "- 0", "A4 100", "- 0"]
 }
 
-test "the last check notices a needless rest, and a quieter note in place of a louder" {
+test "passes_over notices a needless rest, and a quieter note in place of a louder" {
   analyzed = triad()
   by_frame = analyzed.partials_by_frame()
   [a4, a2, _] = sounding_notes(analyzed, by_frame, 10) else panic("a triad has three notes")
@@ -79,9 +80,7 @@ test "a chord has the note of a melody that sounds at that moment" (hop: HopMicr
   expect played(analyzed, 401ms, "flute") == "ended"
 }
 
-type Low = Int where 0 <= it < 8
 type Pitches = List<Low> where it.size <= 6
-type Ranges = List<(Low, Low)> where it.size <= 4
 
 // Each note is quieter than the one before, by enough that no two chords tie.
 fn power_of(note: Note) -> Int { 1 << (6 - note.partial) }
@@ -98,10 +97,6 @@ fn most_power(notes: [Note], ensemble: [Instrument]) -> Int {
   }
 
   best
-}
-
-fn ensemble_of(ranges: [(Low, Low)]) -> List<Instrument> {
-  ranges.map(((a, b)) => Instrument { name: "x", lowest: min(a, b), highest: max(a, b) })
 }
 
 fn notes_of(pitches: [Pitch]) -> List<Note> {
@@ -184,14 +179,11 @@ fn most_peak_power(peaks: [Peak], ensemble: [Instrument]) -> F64 {
   best
 }
 
-// This runs from real peaks to the share that's printed. High in noise, partials share pitches.
+// This runs from real peaks to the share that's printed.
 test "the chords of noise capture as much as any could" (seed: Int, ranges: Ranges) {
   analyzed =
     analysis.analyze(noise(40ms, seed), Settings { window: 40ms, hop: 10ms, min_length: 0s })
-  ensemble = ensemble_of(ranges).map(small => {
-    Instrument { ..small, lowest: 204 + small.lowest, highest: 204 + small.highest }
-  })
-
+  ensemble = ensemble_of(ranges, high_in_noise)
   by_frame = analyzed.partials_by_frame()
   chord = chord_at(analyzed, by_frame, 10ms, ensemble) else panic("this moment is in the recording")
   frame = analyzed.frames[1]

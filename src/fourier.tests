@@ -12,7 +12,7 @@ fn plain_squared_magnitude(samples: [F64], bin: Int) -> F64 {
   re * re + im * im
 }
 
-test "matches the definition at every size up to 512" {
+test "the transform matches its definition at every size up to 512" {
   size = 1 << each(1..10)
   var rng = random.new(size)
   samples = List.filled_by(size, _ => rng.float() - 0.5)

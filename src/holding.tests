@@ -1,4 +1,5 @@
 import ./analysis { Settings }
+import ./ensembles { Ranges, ensemble_of, high_in_noise }
 import ./pitch { Pitch }
 import ./sounds { noise, sine, sound }
 import ./tracking { Point }
@@ -86,7 +87,7 @@ test "the loser of a pitch isn't played, even if the winner can't be" {
     == "- -"
 }
 
-test "the last check notices a young note that's dropped while it still rings" {
+test "cuts_short notices a young note that's dropped while it still rings" {
   analyzed = steady([(660.0, 0.4), (440.0, 0.2)])
   chord = Chord { frame: 5, parts: [each(had("E5", 0), had("A4", 0), had("A+4", 1), none)] }
   expect cuts_short(analyzed, [had("A4", 1)], chord, 2)
@@ -151,13 +152,10 @@ fn off_middle(instrument: Instrument, note: Pitch) -> Int {
   (2 * note - instrument.lowest - instrument.highest).pow(2)
 }
 
-type High = Int where 204 <= it < 212
-type Ranges = List<(High, High)> where it.size <= 4
-
 // High in noise, partials wander, and often want the same pitch.
 test "each step of noise is the model's best, and is voiced as well" (seed: Int, ranges: Ranges) {
   analyzed = analysis.analyze(noise(100ms, seed), Settings { window: 40ms, min_length: 0s })
-  ensemble = ranges.map(((a, b)) => Instrument { name: "x", lowest: min(a, b), highest: max(a, b) })
+  ensemble = ensemble_of(ranges, high_in_noise)
   (hold, min_steps) = (each(0.0, 6.0), each(1, 3))
   sounding = analyzed.partials_by_frame()
   var before = List<Note?>(), owed = List.filled(ensemble.size, 0)

@@ -1,5 +1,5 @@
 import ./analysis { Settings }
-import ./sounds { sine, sound }
+import ./sounds { gliding_sine, sine, sound }
 import ./steps { Timing }
 import ./wav { Recording }
 
@@ -27,8 +27,7 @@ test "a pitch that's struck again is a new note" {
 
 // The tone rises by 20 cents in each step, from A4 in the middle of the first.
 test "a slow glide is measured from the written pitch, and not from the last peak" {
-  growth = 2.0.ln() * 40.0 / 1200.0
-  recording = sound(3500ms, time => sine(440.0, (growth * (time - 0.25)).exp() / growth))
+  recording = sound(3500ms, time => gliding_sine(440.0, 40.0, time - 0.25))
   expect scored(recording, "flute")
     == ["A4 ff", "~A4 ff", "~A4 ff", "A+4 ff", "~A+4 ff", "~A+4 ff", "A#4 ff"]
 }
@@ -52,10 +51,9 @@ test "a young note ends when its partial stops, and its player is free at once" 
 
 // The lower tone rises by 20 cents in each step. The E5 is 14 dB louder.
 fn glide_under_e5(entry: F64) -> Recording {
-  growth = 2.0.ln() * 40.0 / 1200.0
   sound(3500ms, time => {
     late = if time >= entry { 0.5 * sine(660.0, time) } else { 0.0 }
-    0.1 * sine(440.0, (growth * (time - 0.25)).exp() / growth) + late
+    0.1 * gliding_sine(440.0, 40.0, time - 0.25) + late
   })
 }
 

@@ -40,6 +40,6 @@ test "every pitch that a range can hold is spelled so that it reads back" {
   expect parse("Cb0") == 22 and parse("B#+9") == 265
 }
 
-test "other names are refused" {
+test "a text that isn't a note's name is refused" {
   expect parse(each("", "C", "4", "H4", "c4", "C##4", "C10", "C-1", "C♯4", "é4", "C4 ")) is none
 }

@@ -7,6 +7,12 @@ pub const rate = 8000
 
 pub fn sine(hz: F64, time: F64) -> F64 { (tau * hz * time).sin() }
 
+// A tone that's at `hz` when the time is 0, and rises steadily in pitch.
+pub fn gliding_sine(hz: F64, cents_per_second: F64, time: F64) -> F64 {
+  growth = 2.0.ln() * cents_per_second / 1200.0  // The frequency is hz * exp(growth * time).
+  sine(hz, (growth * time).exp() / growth)
+}
+
 // `wave` gives the sample at a time in seconds.
 pub fn samples_of(length: Duration, wave: fn(F64) -> F64) -> List<F32> {
   List.filled_by(length.ms() * rate / 1000, at => F32(wave(F64(at) / F64(rate))))

@@ -8,19 +8,20 @@ fn frames_of(frequencies: [List<F64>]) -> List<Frame> {
   })
 }
 
-fn limits_of(max_gap: Size, max_glide: F64 = 50.0, window_frames: Size = 4) -> Limits {
+// The window is only a few frames, so that a case can be written out by hand.
+fn small_limits(max_gap: Size, max_glide: F64 = 50.0, window_frames: Size = 4) -> Limits {
   Limits { max_gap, max_glide, window_frames, max_home_hz: 12.0 }
 }
 
 // Describes each partial by its peaks, as frame:hz.
 fn linked(frequencies: [List<F64>], max_gap: Size = 2) -> List<Text> {
   frames = frames_of(frequencies)
-  link_peaks(frames, limits_of(max_gap)).map(partial => {
+  link_peaks(frames, small_limits(max_gap)).map(partial => {
     partial.points.map(point => "{point.frame}:{peak_at(frames, point).hz}").join(" ")
   })
 }
 
-test "partials are born, glide and fade" {
+test "partials are born, glide and end" {
   expect linked([[100.0], [102.0, 300.0], [104.0, 297.0], [294.0]])
     == ["0:100 1:102 2:104", "1:300 2:297 3:294"]
 }
@@ -49,17 +50,17 @@ test "a partial takes the nearer of two peaks, and only one in a tie" {
   expect linked([[1000.0], [1005.0, 1005.0]]) == ["0:1000 1:1005", "1:1005"]
 }
 
-test "a faded partial doesn't steal from a tone that glides past it" {
+test "a partial that missed a frame doesn't steal from a tone that glides past it" {
   expect linked([[1000.0, 1020.0], [1005.0], [1020.0]]) == ["0:1000 1:1005 2:1020", "0:1020"]
 }
 
-test "of two faded partials, the one that was heard later resumes" {
+test "of two partials that missed a frame, the one that was heard later resumes" {
   expect linked([[1000.0, 1020.0], [1020.0], [], [1001.0]]) == ["0:1000", "0:1020 1:1020 3:1001"]
 }
 
 test "with no glide allowed, a steady tone is still one partial" {
   frames = frames_of([[1000.0], [1000.0], [1000.001]])
-  expect link_peaks(frames, limits_of(0, max_glide: 0.0)).size == 2
+  expect link_peaks(frames, small_limits(0, max_glide: 0.0)).size == 2
 }
 
 // Returns where a partial goes that has been at `hz` for a window of four frames.
@@ -72,19 +73,19 @@ test "a partial that's led astray returns to its home" {
   expect path_after(1000.0, [[1020.0], [1040.0], [1000.0]]) == "4:1020 5:1040 6:1000"
 }
 
-test "it has to come near its home, both in Hz and in cents" {
+test "a partial returns only to a peak that's near its home, both in Hz and in cents" {
   expect path_after(1000.0, [[1025.0], [988.0]]) == "4:1025 5:988"
   expect path_after(1000.0, [[1025.0], [987.0]]) == "4:1025"
   expect path_after(100.0, [[102.0], [97.2]]) == "4:102 5:97.2"
   expect path_after(100.0, [[102.0], [97.1]]) == "4:102"
 }
 
-test "it takes its tone back from a stray partial, but only within the gap" {
+test "a returning partial takes its tone back from a stray one, but only within the gap" {
   expect path_after(1000.0, [[1050.0], [1030.0], [1005.0], [1000.0]]) == "6:1005 7:1000"
   expect path_after(1000.0, [[1050.0], [1050.0], [1030.0], [1005.0]]) == ""
 }
 
-test "it takes no peak from a partial that has a home" {
+test "a returning partial takes no peak from another that has a home" {
   both: List<List<F64>> = List.filled(4, [1000.0, 1050.0])
   expect linked(both + [[1025.0], [1000.0]])[1].ends_with("3:1050 4:1025 5:1000")
 }
@@ -104,7 +105,7 @@ test "every peak is in exactly one partial, which keeps its limits" (
 ) {
   frames = frames_of(rows.map(row => row.sorted().map(step => 1000.0 + 12.0 * F64(step))))
   var seen = Set<Point>()
-  for partial in link_peaks(frames, limits_of(max_gap)) {
+  for partial in link_peaks(frames, small_limits(max_gap)) {
     for at, point in partial.points {
       expect not seen.has(point)
       seen.add(point)
@@ -192,11 +193,11 @@ test "peaks are linked as a plain model links them" (
   window_frames: WindowFrames,
 ) {
   rows = steps.map(row => Set.of(row).keys().sorted().map(step => 1000.0 + 12.0 * F64(step)))
-  expect_plain_links(rows, limits_of(max_gap, each(25.0, 50.0, 200.0), window_frames))
+  expect_plain_links(rows, small_limits(max_gap, each(25.0, 50.0, 200.0), window_frames))
 }
 
 // The lists above are seldom long enough for partials to find homes and lose them.
-test "so are longer runs of peaks, whether sparse or dense" (
+test "long runs of peaks, sparse or dense, are linked as a plain model links them" (
   seed: Int,
   window_frames: WindowFrames,
 ) {
@@ -204,16 +205,13 @@ test "so are longer runs of peaks, whether sparse or dense" (
   density = 0.6 * rng.float()
   pitches = List.filled_by(8, step => 1000.0 + 12.0 * F64(step))
   rows = List.filled_by(30, _ => pitches.filter(_ => rng.float() < density))
-  expect_plain_links(rows, limits_of(rng.below(12), each(0.0, 25.0, 50.0, 200.0), window_frames))
+  expect_plain_links(rows, small_limits(rng.below(12), each(0.0, 25.0, 50.0, 200.0), window_frames))
 }
 
-test "a long-silent partial resumes at the very edge of the glide, and no further" (
-  from: u16,
-  to: u16,
-) {
+test "a faded partial resumes at the very edge of the glide, and no further" (from: u16, to: u16) {
   (last_hz, next_hz) = (30.0 + F64(from) / 3.0, 30.1 + F64(to) / 3.0)
   cents = 1200.0 * (next_hz / last_hz).log2().abs()
   frames = frames_of([[last_hz], [], [], [], [], [], [], [next_hz]])
-  expect link_peaks(frames, limits_of(6, each(cents, F64.infinity()))).size == 1
-  expect link_peaks(frames, limits_of(6, cents * (1.0 - 1e-12))).size == 2
+  expect link_peaks(frames, small_limits(6, each(cents, F64.infinity()))).size == 1
+  expect link_peaks(frames, small_limits(6, cents * (1.0 - 1e-12))).size == 2
 }
