@@ -15,16 +15,16 @@ pub data Note { pitch: Pitch, partial: Size, point: Point, bound_to: Size? = non
 pub data Chord { frame: Size, parts: List<Note?> }
 
 // Says that the note comes from a peak that its partial has in this frame.
-pub spec fn has_peak_in(sound: Analysis, frame: Int, note: Note) -> Bool {
-  note.partial < sound.partials.size
-    and sound.partials[note.partial].points.has(note.point)
+pub spec fn has_peak_in(analysis: Analysis, frame: Int, note: Note) -> Bool {
+  note.partial < analysis.partials.size
+    and analysis.partials[note.partial].points.has(note.point)
     and note.point.frame == frame
 }
 
 // Says that the note is the nearest pitch to a peak that its partial has in this frame.
-pub spec fn is_sounding(sound: Analysis, frame: Int, note: Note) -> Bool {
-  has_peak_in(sound, frame, note)
-    and note.pitch == pitch.nearest(sound.frames[frame].peaks[note.point.peak].hz)
+pub spec fn is_sounding(analysis: Analysis, frame: Int, note: Note) -> Bool {
+  has_peak_in(analysis, frame, note)
+    and note.pitch == pitch.nearest(analysis.frames[frame].peaks[note.point.peak].hz)
 }
 
 // Says that each instrument has either a rest or one note, which is within its range.
@@ -65,29 +65,29 @@ spec fn has_distinct_pitches(notes: [Note]) -> Bool {
   }
 }
 
-spec fn is_as_loud(sound: Analysis, note: Note, power: F64) -> Bool {
+spec fn is_as_loud(analysis: Analysis, note: Note, power: F64) -> Bool {
   Point { frame, peak } = note.point
-  frame < sound.frames.size
-    and peak < sound.frames[frame].peaks.size
-    and sound.frames[frame].peaks[peak].power >= power
+  frame < analysis.frames.size
+    and peak < analysis.frames[frame].peaks.size
+    and analysis.frames[frame].peaks[peak].power >= power
 }
 
 // Says that this pitch is played from a peak with at least this power, or else that everyone who
 // could reach it is playing something that loud.
 pub spec fn makes_room_for(
-  sound: Analysis,
+  analysis: Analysis,
   parts: [Note?],
   ensemble: [Instrument],
   wanted: Pitch,
   power: F64,
 ) -> Bool {
   is_played = any part in parts {
-    part is some(note) and note.pitch == wanted and is_as_loud(sound, note, power)
+    part is some(note) and note.pitch == wanted and is_as_loud(analysis, note, power)
   }
 
   is_played or every at, instrument in ensemble {
     if instrument.lowest <= wanted <= instrument.highest {
-      at < parts.size and parts[at] is some(note) and is_as_loud(sound, note, power)
+      at < parts.size and parts[at] is some(note) and is_as_loud(analysis, note, power)
     }
   }
 }
@@ -99,18 +99,18 @@ spec fn is_drawn_from(parts: [Note?], notes: [Note]) -> Bool {
 }
 
 // Returns none if the partial has no peak in this frame.
-pub fn note_in(sound: Analysis, partial: Size, frame: Size) -> Note? {
-  points = sound.partials[partial].points
+pub fn note_in(analysis: Analysis, partial: Size, frame: Size) -> Note? {
+  points = analysis.partials[partial].points
   point = try points.get(points.partition_point(point => point.frame < frame))
   if point.frame != frame { return none }
-  Note { pitch: pitch.nearest(sound.peak_at(point).hz), partial, point }
+  Note { pitch: pitch.nearest(analysis.peak_at(point).hz), partial, point }
 }
 
 // Returns a note for each partial that has a peak in this frame, the loudest first.
-fn sounding_notes(sound: Analysis, by_frame: [List<Size>], frame: Size) -> List<Note> {
-  proved require sound.is_indexed_by(by_frame)
-  claim every note in result { is_sounding(sound, frame, note) }
-  claim every partial in sound.partials {
+fn sounding_notes(analysis: Analysis, by_frame: [List<Size>], frame: Size) -> List<Note> {
+  proved require analysis.is_indexed_by(by_frame)
+  claim every note in result { is_sounding(analysis, frame, note) }
+  claim every partial in analysis.partials {
     every point in partial.points {
       if point.frame == frame {
         any note in result { note.point == point }
@@ -121,17 +121,17 @@ fn sounding_notes(sound: Analysis, by_frame: [List<Size>], frame: Size) -> List<
   var notes = List<Note>()
   for at, partial in by_frame[frame] {
     invariant every seen in by_frame[frame][..at] {
-      seen < sound.partials.size and every point in sound.partials[seen].points {
+      seen < analysis.partials.size and every point in analysis.partials[seen].points {
         if point.frame == frame {
           any note in notes { note.point == point }
         }
       }
     }
 
-    if note_in(sound, partial, frame) is some(note) { notes.push(note) }
+    if note_in(analysis, partial, frame) is some(note) { notes.push(note) }
   }
 
-  notes.sort_by(note => -sound.peak_at(note.point).power)
+  notes.sort_by(note => -analysis.peak_at(note.point).power)
   notes
 }
 
@@ -201,21 +201,21 @@ pub fn orchestrate(candidates: [Note], ensemble: [Instrument]) -> List<Note?> {
 
 // Returns whether someone who could play this note rests or has a quieter one, though the note's
 // pitch isn't played from a partial that's as loud.
-fn passes_over(sound: Analysis, parts: [Note?], ensemble: [Instrument], wanted: Note) -> Bool {
+fn passes_over(analysis: Analysis, parts: [Note?], ensemble: [Instrument], wanted: Note) -> Bool {
   require parts.size == ensemble.size
   claim result
-    != makes_room_for(sound, parts, ensemble, wanted.pitch, sound.peak_at(wanted.point).power)
+    != makes_room_for(analysis, parts, ensemble, wanted.pitch, analysis.peak_at(wanted.point).power)
 
-  power = sound.peak_at(wanted.point).power
+  power = analysis.peak_at(wanted.point).power
   var has_room = false
   for at, part in parts {
     // The claim can be proved without this, but only by a long search.
     invariant has_room == any seen in 0..at {
       ensemble[seen].can_play(wanted.pitch)
-        and not (parts[seen] is some(note) and is_as_loud(sound, note, power))
+        and not (parts[seen] is some(note) and is_as_loud(analysis, note, power))
     }
 
-    if part is some(note) and sound.peak_at(note.point).power >= power {
+    if part is some(note) and analysis.peak_at(note.point).power >= power {
       if note.pitch == wanted.pitch { return false }
     } else if ensemble[at].can_play(wanted.pitch) {
       has_room = true
@@ -225,16 +225,16 @@ fn passes_over(sound: Analysis, parts: [Note?], ensemble: [Instrument], wanted: 
   has_room
 }
 
-// Returns none if the recording has ended by then. `by_frame` is `sound.partials_by_frame()`.
+// Returns none if the recording has ended by then. `by_frame` is `analysis.partials_by_frame()`.
 pub fn chord_at(
-  sound: Analysis,
+  analysis: Analysis,
   by_frame: [List<Size>],
   moment: Length,
   ensemble: [Instrument],
 ) -> Chord? {
-  proved require sound.is_indexed_by(by_frame)
-  claim (result is none) == sound.has_ended_by(moment)
-  claim if result is some(chord) { sound.is_nearest_frame(chord.frame, moment) }
+  proved require analysis.is_indexed_by(by_frame)
+  claim (result is none) == analysis.has_ended_by(moment)
+  claim if result is some(chord) { analysis.is_nearest_frame(chord.frame, moment) }
   claim if result is some(chord) { is_playable(chord.parts, ensemble) }
   claim if result is some(chord) {
     doubles_no_partial(chord.parts) and doubles_no_pitch(chord.parts)
@@ -242,28 +242,28 @@ pub fn chord_at(
 
   claim if result is some(chord) {
     every part in chord.parts {
-      if part is some(note) { is_sounding(sound, chord.frame, note) }
+      if part is some(note) { is_sounding(analysis, chord.frame, note) }
     }
   }
 
   // No instrument rests, or plays a quieter partial, while one that it could reach goes unheard.
   claim if result is some(chord) {
-    every partial in sound.partials {
+    every partial in analysis.partials {
       every point in partial.points {
         if point.frame == chord.frame {
-          peak = sound.frames[point.frame].peaks[point.peak]
-          makes_room_for(sound, chord.parts, ensemble, pitch.nearest(peak.hz), peak.power)
+          peak = analysis.frames[point.frame].peaks[point.peak]
+          makes_room_for(analysis, chord.parts, ensemble, pitch.nearest(peak.hz), peak.power)
         }
       }
     }
   }
 
-  frame = try sound.frame_at(moment)
-  candidates = sounding_notes(sound, by_frame, frame)
+  frame = try analysis.frame_at(moment)
+  candidates = sounding_notes(analysis, by_frame, frame)
   parts = orchestrate(candidates, ensemble)
 
   // The assignment library claims nothing about its choices, so the last claim rests on this check.
-  if candidates.any(note => passes_over(sound, parts, ensemble, note)) {
+  if candidates.any(note => passes_over(analysis, parts, ensemble, note)) {
     panic("the chord with the most power passes over no partial")
   }
 
@@ -271,12 +271,12 @@ pub fn chord_at(
 }
 
 // Returns the share of its frame's power that's in the note's partial.
-pub fn Note.share_of(self, sound: Analysis) -> F64 {
-  sound.peak_at(@point).power / sound.frames[@point.frame].power
+pub fn Note.share_of(self, analysis: Analysis) -> F64 {
+  analysis.peak_at(@point).power / analysis.frames[@point.frame].power
 }
 
 pub fn Chord.notes(self) -> List<Note> { @parts.filter_map(part => part) }
 
-pub fn Chord.share_of(self, sound: Analysis) -> F64 {
-  math.sum_of(@notes(), note => note.share_of(sound))
+pub fn Chord.share_of(self, analysis: Analysis) -> F64 {
+  math.sum_of(@notes(), note => note.share_of(analysis))
 }

@@ -1,14 +1,14 @@
-import ./analysis { Settings }
+import ./analysis { Settings, analyze }
 import ./ensembles { Low, Ranges, ensemble_of, high_in_noise }
 import ./sounds { noise, sine, sound }
 import ./spectrum { Peak }
 
 // Gives each instrument's note or a dash, and then the captured share in percent.
-fn played(analyzed: Analysis, moment: Length, ensemble: Str) -> Text {
+fn played(analysis: Analysis, moment: Length, ensemble: Str) -> Text {
   players = instruments.parse_ensemble(ensemble)
-  chord = chord_at(analyzed, analyzed.partials_by_frame(), moment, players) else return "ended"
+  chord = chord_at(analysis, analysis.partials_by_frame(), moment, players) else return "ended"
   names = chord.parts.map(part => part.map(note => pitch.name(note.pitch)) else "-")
-  "{names.join(" ")} {(100.0 * chord.share_of(analyzed)).round()}"
+  "{names.join(" ")} {(100.0 * chord.share_of(analysis)).round()}"
 }
 
 // A4, A2 and E6 have powers in the ratio 9 : 4 : 1.
@@ -17,16 +17,16 @@ fn triad() -> Analysis {
     0.3 * sine(440.0, time) + 0.2 * sine(110.0, time) + 0.1 * sine(1320.0, time)
   })
 
-  analysis.analyze(recording, Settings {})
+  analyze(recording, Settings {})
 }
 
 test "the loudest partials within reach are played, and spare instruments rest" {
-  analyzed = triad()
-  expect played(analyzed, 100ms, "cello") == "A4 64"
-  expect played(analyzed, 100ms, "tuba") == "A2 29"
-  expect played(analyzed, 100ms, "flute,cello") == "A4 A2 93"
-  expect played(analyzed, 100ms, "cello,flute,clarinet") == "A2 E6 A4 100"
-  expect played(analyzed, 100ms, "piccolo,whistle=C7:C8") == "E6 - 7"
+  analysis = triad()
+  expect played(analysis, 100ms, "cello") == "A4 64"
+  expect played(analysis, 100ms, "tuba") == "A2 29"
+  expect played(analysis, 100ms, "flute,cello") == "A4 A2 93"
+  expect played(analysis, 100ms, "cello,flute,clarinet") == "A2 E6 A4 100"
+  expect played(analysis, 100ms, "piccolo,whistle=C7:C8") == "E6 - 7"
 }
 
 test "a loud note moves to another instrument to make room for a quieter one" {
@@ -37,29 +37,28 @@ test "a loud note moves to another instrument to make room for a quieter one" {
 
 test "two partials on one quarter tone make one note, from the louder" {
   recording = sound(200ms, time => 0.1 * sine(3490.0, time) + 0.2 * sine(3550.0, time))
-  expect played(analysis.analyze(recording, Settings {}), 100ms, "piccolo,piccolo=A7:A7")
-    == "- A7 80"
+  expect played(analyze(recording, Settings {}), 100ms, "piccolo,piccolo=A7:A7") == "- A7 80"
 }
 
 test "a partial gives no note before its birth, during a gap or after its end" {
   recording =
     sound(1s, time => if 0.2 <= time < 0.3 or 0.6 <= time < 0.7 { sine(440.0, time) } else { 0.0 })
-  analyzed = analysis.analyze(recording, Settings { gap: 1s })
-  expect analyzed.partials.size == 1
-  expect [100ms, 250ms, 450ms, 650ms, 900ms].map(moment => played(analyzed, moment, "flute"))
+  analysis = analyze(recording, Settings { gap: 1s })
+  expect analysis.partials.size == 1
+  expect [100ms, 250ms, 450ms, 650ms, 900ms].map(moment => played(analysis, moment, "flute"))
     == ["- 0", "A4 100", "- 0", "A4 100", "- 0"]
 }
 
 test "passes_over notices a needless rest, and a quieter note in place of a louder" {
-  analyzed = triad()
-  by_frame = analyzed.partials_by_frame()
-  [a4, a2, _] = sounding_notes(analyzed, by_frame, 10) else panic("a triad has three notes")
+  analysis = triad()
+  by_frame = analysis.partials_by_frame()
+  [a4, a2, _] = sounding_notes(analysis, by_frame, 10) else panic("a triad has three notes")
   ensemble = instruments.parse_ensemble("cello,tuba")
-  expect passes_over(analyzed, [none, none], ensemble, a4)
-  expect passes_over(analyzed, [a2, none], ensemble, a4)
-  expect passes_over(analyzed, [a4, none], ensemble, a2)
-  expect not passes_over(analyzed, [a4, none], ensemble, a4)
-  expect not passes_over(analyzed, [a4, a2], ensemble, a2)
+  expect passes_over(analysis, [none, none], ensemble, a4)
+  expect passes_over(analysis, [a2, none], ensemble, a4)
+  expect passes_over(analysis, [a4, none], ensemble, a2)
+  expect not passes_over(analysis, [a4, none], ensemble, a4)
+  expect not passes_over(analysis, [a4, a2], ensemble, a2)
 }
 
 type HopMicros = Int where 2000 <= it < 30_000
@@ -69,15 +68,15 @@ type HopMicros = Int where 2000 <= it < 30_000
 test "a chord has the note of a melody that sounds at that moment" (hop: HopMicros) {
   melody = [440.0, 880.0, 659.3, 1760.0]
   recording = sound(400ms, time => sine(melody[(10.0 * time).to_int_clamped(0, 3)], time))
-  analyzed = analysis.analyze(recording, Settings { window: 30ms, hop: 1us * hop })
+  analysis = analyze(recording, Settings { window: 30ms, hop: 1us * hop })
   for at, name in ["A4", "A5", "E5", "A6"] {
-    expect played(analyzed, 100ms * at + 30ms, "flute") == "{name} 100"
-    expect played(analyzed, 100ms * at + 70ms, "flute") == "{name} 100"
+    expect played(analysis, 100ms * at + 30ms, "flute") == "{name} 100"
+    expect played(analysis, 100ms * at + 70ms, "flute") == "{name} 100"
   }
 
-  expect played(analyzed, 0s, "flute") == "A4 100"
-  expect played(analyzed, 400ms, "flute") == "A6 100"
-  expect played(analyzed, 401ms, "flute") == "ended"
+  expect played(analysis, 0s, "flute") == "A4 100"
+  expect played(analysis, 400ms, "flute") == "A6 100"
+  expect played(analysis, 401ms, "flute") == "ended"
 }
 
 type Pitches = List<Low> where it.size <= 6
@@ -181,13 +180,12 @@ fn most_peak_power(peaks: [Peak], ensemble: [Instrument]) -> F64 {
 
 // This runs from real peaks to the share that's printed.
 test "the chords of noise capture as much as any could" (seed: Int, ranges: Ranges) {
-  analyzed =
-    analysis.analyze(noise(40ms, seed), Settings { window: 40ms, hop: 10ms, min_length: 0s })
+  analysis = analyze(noise(40ms, seed), Settings { window: 40ms, hop: 10ms, min_length: 0s })
   ensemble = ensemble_of(ranges, high_in_noise)
-  by_frame = analyzed.partials_by_frame()
-  chord = chord_at(analyzed, by_frame, 10ms, ensemble) else panic("this moment is in the recording")
-  frame = analyzed.frames[1]
-  expect chord.share_of(analyzed)
+  by_frame = analysis.partials_by_frame()
+  chord = chord_at(analysis, by_frame, 10ms, ensemble) else panic("this moment is in the recording")
+  frame = analysis.frames[1]
+  expect chord.share_of(analysis)
     .is_near(most_peak_power(frame.peaks, ensemble) / frame.power, 1e-12)
 }
 
@@ -197,13 +195,13 @@ test "a note is played even if that pushes the others to the ends of the widest 
 }
 
 test "a chord never captures more than there is" (seed: Int) {
-  analyzed = analysis.analyze(noise(8ms, seed), Settings { window: 8ms, hop: 4ms, min_length: 0s })
+  analysis = analyze(noise(8ms, seed), Settings { window: 8ms, hop: 4ms, min_length: 0s })
   ensemble = List.filled(12, Instrument { name: "x", lowest: 24, highest: 263 })
-  by_frame = analyzed.partials_by_frame()
-  for frame in 0..analyzed.frames.size {
+  by_frame = analysis.partials_by_frame()
+  for frame in 0..analysis.frames.size {
     chord =
-      chord_at(analyzed, by_frame, 4ms * frame, ensemble) else panic("each frame is at a moment")
-    expect 0.0 < chord.share_of(analyzed) <= 1.0 + 1e-12
+      chord_at(analysis, by_frame, 4ms * frame, ensemble) else panic("each frame is at a moment")
+    expect 0.0 < chord.share_of(analysis) <= 1.0 + 1e-12
   }
 }
 

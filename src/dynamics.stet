@@ -9,11 +9,11 @@ pub type Dynamic = ff | f | mf | mp | p | pp | ppp
 const decibels_each = 6.0
 
 // Returns the mean power of the partial's peaks in the step. It has to have one there.
-pub fn level(sound: Analysis, partial: Partial, step: Step) -> F64 {
+pub fn level(analysis: Analysis, partial: Partial, step: Step) -> F64 {
   first = partial.points.partition_point(point => point.frame < step.first_frame)
   end = partial.points.partition_point(point => point.frame < step.end_frame)
   if first >= end { panic("a step is heard in one of its own frames") }
-  math.sum_of(partial.points[first..end], point => sound.peak_at(point).power) / F64(end - first)
+  math.sum_of(partial.points[first..end], point => analysis.peak_at(point).power) / F64(end - first)
 }
 
 // Both levels are powers.

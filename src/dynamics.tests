@@ -1,4 +1,4 @@
-import ./analysis { Settings }
+import ./analysis { Settings, analyze }
 import ./sounds { sine, sound }
 
 fn dynamic_at(below: F64) -> Text { Dynamic.of(0.03 * 10.0.pow(-below / 10.0), 0.03).name }
@@ -11,13 +11,13 @@ test "each 6 dB below the highest level is the next dynamic" {
 }
 
 test "a level is the mean power of the peaks in the step, and a gap doesn't lower it" {
-  analyzed = analysis.analyze(sound(400ms, time => time * sine(440.0, time)), Settings {})
-  [partial] = analyzed.partials else panic("there's one tone")
-  powers = partial.points.map(point => analyzed.peak_at(point).power)
+  analysis = analyze(sound(400ms, time => time * sine(440.0, time)), Settings {})
+  [partial] = analysis.partials else panic("there's one tone")
+  powers = partial.points.map(point => analysis.peak_at(point).power)
   step = Step { start: 100ms, frame: 12, first_frame: 10, end_frame: 14 }
-  expect level(analyzed, partial, step).is_near(powers[10..14].sum() / 4.0, 1e-12)
+  expect level(analysis, partial, step).is_near(powers[10..14].sum() / 4.0, 1e-12)
 
   with_gap = Partial { points: partial.points.filter(point => point.frame != 11) }
-  expect level(analyzed, with_gap, step)
+  expect level(analysis, with_gap, step)
     .is_near((powers[10] + powers[12] + powers[13]) / 3.0, 1e-12)
 }

@@ -9,9 +9,9 @@ pub type Hold = F64 where it >= 0.0, "can't be negative"
 
 // Says that the note comes from a peak in this frame, and is that peak's nearest pitch or another
 // within 50 cents of it.
-pub spec fn is_in_tune(sound: Analysis, frame: Int, note: Note) -> Bool {
-  has_peak_in(sound, frame, note) and {
-    hz = sound.frames[frame].peaks[note.point.peak].hz
+pub spec fn is_in_tune(analysis: Analysis, frame: Int, note: Note) -> Bool {
+  has_peak_in(analysis, frame, note) and {
+    hz = analysis.frames[frame].peaks[note.point.peak].hz
     note.pitch == pitch.nearest(hz) or pitch.is_within_50_cents(hz, note.pitch)
   }
 }
@@ -26,11 +26,11 @@ pub spec fn keeps_players(before: [Note?], after: [Note?]) -> Bool {
 }
 
 // Says that the note's partial has a peak in this frame, within 50 cents of the written pitch.
-pub spec fn still_rings(sound: Analysis, frame: Int, note: Note) -> Bool {
+pub spec fn still_rings(analysis: Analysis, frame: Int, note: Note) -> Bool {
   opaque
-  note.partial < sound.partials.size and any point in sound.partials[note.partial].points {
+  note.partial < analysis.partials.size and any point in analysis.partials[note.partial].points {
     point.frame == frame
-      and pitch.is_within_50_cents(sound.frames[frame].peaks[point.peak].hz, note.pitch)
+      and pitch.is_within_50_cents(analysis.frames[frame].peaks[point.peak].hz, note.pitch)
   }
 }
 
@@ -52,9 +52,9 @@ pub spec fn counts_ages(before: [Note?], after: [Note?]) -> Bool {
 }
 
 // Says that every note that has lasted less than `min_steps` is held, if its partial still rings.
-pub spec fn holds_young(sound: Analysis, before: [Note?], after: Chord, min_steps: Int) -> Bool {
+pub spec fn holds_young(analysis: Analysis, before: [Note?], after: Chord, min_steps: Int) -> Bool {
   every player, part in before {
-    if part is some(note) and note.age < min_steps and still_rings(sound, after.frame, note) {
+    if part is some(note) and note.age < min_steps and still_rings(analysis, after.frame, note) {
       plays(after.parts, player, note)
     }
   }
@@ -62,10 +62,10 @@ pub spec fn holds_young(sound: Analysis, before: [Note?], after: Chord, min_step
 
 // If the note's partial was played in the step before, this binds it to that player, and keeps its
 // written pitch while that's near enough. At that pitch it's the same note, a step older.
-fn carry_over(sound: Analysis, note: Note, before: [Note?]) -> Note {
+fn carry_over(analysis: Analysis, note: Note, before: [Note?]) -> Note {
   for player, part in before {
     if part is some(written) and written.partial == note.partial {
-      is_near = pitch.is_within_50_cents(sound.peak_at(note.point).hz, written.pitch)
+      is_near = pitch.is_within_50_cents(analysis.peak_at(note.point).hz, written.pitch)
       wanted = if is_near { written.pitch } else { note.pitch }
       age = if wanted == written.pitch { written.age + 1 } else { 1 }
       return Note { ..note, pitch: wanted, bound_to: player, age }
@@ -76,14 +76,14 @@ fn carry_over(sound: Analysis, note: Note, before: [Note?]) -> Note {
 }
 
 // Returns whether the chord ends a note that's too young to end, though its partial still rings.
-fn cuts_short(sound: Analysis, before: [Note?], chord: Chord, min_steps: Int) -> Bool {
-  claim result != holds_young(sound, before, chord, min_steps)
+fn cuts_short(analysis: Analysis, before: [Note?], chord: Chord, min_steps: Int) -> Bool {
+  claim result != holds_young(analysis, before, chord, min_steps)
 
   for player, part in before {
     written = part else continue
     if written.age >= min_steps { continue }
-    now = chords.note_in(sound, written.partial, chord.frame) else continue
-    if not pitch.is_within_50_cents(sound.peak_at(now.point).hz, written.pitch) { continue }
+    now = chords.note_in(analysis, written.partial, chord.frame) else continue
+    if not pitch.is_within_50_cents(analysis.peak_at(now.point).hz, written.pitch) { continue }
     next = chord.parts[player] else return true
     if next.partial != written.partial or next.pitch != written.pitch { return true }
   }
@@ -94,7 +94,7 @@ fn cuts_short(sound: Analysis, before: [Note?], chord: Chord, min_steps: Int) ->
 // `before` is what each player had in the step before, and is empty for the first step.
 // `sounding` is the partials that have a peak in the frame.
 pub fn chord_after(
-  sound: Analysis,
+  analysis: Analysis,
   before: [Note?],
   frame: Size,
   sounding: [Size],
@@ -106,7 +106,7 @@ pub fn chord_after(
   claim doubles_no_partial(result.parts) and doubles_no_pitch(result.parts)
   claim if doubles_no_partial(before) { keeps_players(before, result.parts) }
   claim every part in result.parts {
-    if part is some(note) { is_in_tune(sound, frame, note) }
+    if part is some(note) { is_in_tune(analysis, frame, note) }
   }
 
   // A partial that goes on keeps its written pitch for as long as it's within 50 cents of it.
@@ -114,7 +114,7 @@ pub fn chord_after(
     every part in result.parts {
       every earlier in before {
         if part is some(note) and earlier is some(written) and written.partial == note.partial {
-          hz = sound.frames[frame].peaks[note.point.peak].hz
+          hz = analysis.frames[frame].peaks[note.point.peak].hz
           note.pitch
             == if pitch.is_within_50_cents(hz, written.pitch) {
               written.pitch
@@ -127,18 +127,18 @@ pub fn chord_after(
   }
 
   claim if doubles_no_partial(before) { counts_ages(before, result.parts) }
-  claim holds_young(sound, before, result, min_steps)
+  claim holds_young(analysis, before, result, min_steps)
 
   gain = 10.0.pow(hold / 10.0)
   var candidates = sounding.map(partial => {
-    note = chords.note_in(sound, partial, frame) else panic("these partials are sounding")
-    carry_over(sound, note, before)
+    note = chords.note_in(analysis, partial, frame) else panic("these partials are sounding")
+    carry_over(analysis, note, before)
   })
 
   // A note that's too young to end comes first, so it gets both its player and its pitch.
   // The power alone still orders the bound notes if a huge gain overflows.
   candidates.sort_by(note => {
-    power = sound.peak_at(note.point).power
+    power = analysis.peak_at(note.point).power
     must_go_on = 1 < note.age <= min_steps
     (not must_go_on, if note.bound_to is none { -power } else { -power * gain }, -power)
   })
@@ -146,6 +146,6 @@ pub fn chord_after(
   chord = Chord { frame, parts: chords.orchestrate(candidates, ensemble) }
 
   // The assignment library claims nothing about its choices, so the last claim rests on this check.
-  if cuts_short(sound, before, chord, min_steps) { panic("young notes can all be held at once") }
+  if cuts_short(analysis, before, chord, min_steps) { panic("young notes can all be held at once") }
   chord
 }

@@ -1,4 +1,4 @@
-import ./analysis { Settings }
+import ./analysis { Settings, analyze }
 import ./ensembles { Ranges, ensemble_of, high_in_noise }
 import ./pitch { Pitch }
 import ./sounds { noise, sine, sound }
@@ -8,7 +8,7 @@ import ./tracking { Point }
 // those of their partials.
 fn steady(tones: [(F64, F64)]) -> Analysis {
   recording = sound(100ms, time => tones.sum(((hz, amplitude)) => amplitude * sine(hz, time)))
-  analysis.analyze(recording, Settings {})
+  analyze(recording, Settings {})
 }
 
 fn had(name: Str, partial: Size, age: Int = 1) -> Note? {
@@ -17,37 +17,37 @@ fn had(name: Str, partial: Size, age: Int = 1) -> Note? {
 
 // Gives each player's note and its partial, or a dash.
 fn played(
-  analyzed: Analysis,
+  analysis: Analysis,
   before: [Note?],
   ensemble: Str,
   hold: Hold = 6.0,
   min_steps: Int = 1,
 ) -> Text {
-  sounding = analyzed.partials_by_frame()[5]
+  sounding = analysis.partials_by_frame()[5]
   players = instruments.parse_ensemble(ensemble)
-  chord = chord_after(analyzed, before, 5, sounding, players, hold, min_steps)
+  chord = chord_after(analysis, before, 5, sounding, players, hold, min_steps)
   chord.parts
     .map(part => part.map(note => "{pitch.name(note.pitch)}/{note.partial}") else "-")
     .join(" ")
 }
 
 test "a partial stays with its player, though another would suit it better" {
-  analyzed = steady([(880.0, 0.4), (330.0, 0.1)])
-  expect played(analyzed, [], "flute,cello") == "A5/0 E4/1"
-  expect played(analyzed, [none, had("A5", 0)], "flute,cello") == "E4/1 A5/0"
+  analysis = steady([(880.0, 0.4), (330.0, 0.1)])
+  expect played(analysis, [], "flute,cello") == "A5/0 E4/1"
+  expect played(analysis, [none, had("A5", 0)], "flute,cello") == "E4/1 A5/0"
 }
 
 // The tones are 6.02 dB apart.
 test "a partial that was played gives way only to one that's louder by more than the hold" {
-  analyzed = steady([(660.0, 0.4), (440.0, 0.2)])
-  expect played(analyzed, [had("A4", 1)], "violin", each(0.0, 6.0)) == "E5/0"
-  expect played(analyzed, [had("A4", 1)], "violin", each(6.1, 1e9, F64.infinity())) == "A4/1"
+  analysis = steady([(660.0, 0.4), (440.0, 0.2)])
+  expect played(analysis, [had("A4", 1)], "violin", each(0.0, 6.0)) == "E5/0"
+  expect played(analysis, [had("A4", 1)], "violin", each(6.1, 1e9, F64.infinity())) == "A4/1"
 }
 
 test "a partial keeps its written pitch for 50 cents, and then takes its nearest" {
   (cents, expected) = each((-51.0, "G#+4/0"), (-49.0, "A4/0"), (49.0, "A4/0"), (51.0, "A+4/0"))
-  analyzed = steady([(440.0 * 2.0.pow(cents / 1200.0), 0.5)])
-  expect played(analyzed, [had("A4", 0)], "violin") == expected
+  analysis = steady([(440.0 * 2.0.pow(cents / 1200.0), 0.5)])
+  expect played(analysis, [had("A4", 0)], "violin") == expected
 }
 
 test "a range applies to the written pitch, and nobody else takes a partial that leaves it" {
@@ -58,41 +58,41 @@ test "a range applies to the written pitch, and nobody else takes a partial that
 
 // The quieter tone is nearest to A+7, and is 6.02 dB down.
 test "the hold settles a contest for one pitch, and the loser takes no other" {
-  analyzed = steady([(3500.0, 0.4), (3600.0, 0.2)])
+  analysis = steady([(3500.0, 0.4), (3600.0, 0.2)])
   ensemble = "piccolo,whistle=C7:C8"
-  expect played(analyzed, [had("A7", 1), none], ensemble, 6.1) == "A7/1 -"
-  expect played(analyzed, [had("A7", 1), none], ensemble, 6.0) == "- A7/0"
-  expect played(analyzed, [had("A7", 1), had("A7", 0)], ensemble, F64.infinity()) == "- A7/0"
+  expect played(analysis, [had("A7", 1), none], ensemble, 6.1) == "A7/1 -"
+  expect played(analysis, [had("A7", 1), none], ensemble, 6.0) == "- A7/0"
+  expect played(analysis, [had("A7", 1), had("A7", 0)], ensemble, F64.infinity()) == "- A7/0"
 }
 
 // The tones are 46 dB apart.
 test "a young note keeps its player, however loud another partial is" {
-  analyzed = steady([(660.0, 0.8), (440.0, 0.004)])
-  expect played(analyzed, [had("A4", 1, age: each(1, 2))], "violin", 0.0, min_steps: 3) == "A4/1"
-  expect played(analyzed, [had("A4", 1, age: each(3, 4))], "violin", 0.0, min_steps: 3) == "E5/0"
+  analysis = steady([(660.0, 0.8), (440.0, 0.004)])
+  expect played(analysis, [had("A4", 1, age: each(1, 2))], "violin", 0.0, min_steps: 3) == "A4/1"
+  expect played(analysis, [had("A4", 1, age: each(3, 4))], "violin", 0.0, min_steps: 3) == "E5/0"
 }
 
 // The louder tone was written as G7, and has glided to A7.
 test "a young note wins its pitch from another player's partial, whatever the hold is" {
-  analyzed = steady([(3500.0, 0.4), (3600.0, 0.2)])
+  analysis = steady([(3500.0, 0.4), (3600.0, 0.2)])
   before = [had("A7", 1), had("G7", 0)]
   hold = each(0.0, 6.0, F64.infinity())
-  expect played(analyzed, before, "piccolo,piccolo", hold, min_steps: 2) == "A7/1 -"
-  expect played(analyzed, before, "piccolo,piccolo", hold, min_steps: 1) == "- A7/0"
+  expect played(analysis, before, "piccolo,piccolo", hold, min_steps: 2) == "A7/1 -"
+  expect played(analysis, before, "piccolo,piccolo", hold, min_steps: 1) == "- A7/0"
 }
 
 test "the loser of a pitch isn't played, even if the winner can't be" {
-  analyzed = steady([(3490.0, 0.4), (3550.0, 0.2)])
-  expect played(analyzed, [had("G7", 0), none], "glass=G7:G7,piccolo", min_steps: each(1, 2))
+  analysis = steady([(3490.0, 0.4), (3550.0, 0.2)])
+  expect played(analysis, [had("G7", 0), none], "glass=G7:G7,piccolo", min_steps: each(1, 2))
     == "- -"
 }
 
 test "cuts_short notices a young note that's dropped while it still rings" {
-  analyzed = steady([(660.0, 0.4), (440.0, 0.2)])
+  analysis = steady([(660.0, 0.4), (440.0, 0.2)])
   chord = Chord { frame: 5, parts: [each(had("E5", 0), had("A4", 0), had("A+4", 1), none)] }
-  expect cuts_short(analyzed, [had("A4", 1)], chord, 2)
-  expect not cuts_short(analyzed, [had("A4", 1, age: 2)], chord, 2)
-  expect not cuts_short(analyzed, [had("G4", 1)], chord, 2)
+  expect cuts_short(analysis, [had("A4", 1)], chord, 2)
+  expect not cuts_short(analysis, [had("A4", 1, age: 2)], chord, 2)
+  expect not cuts_short(analysis, [had("G4", 1)], chord, 2)
 }
 
 // The rest of this file is a plain model, written from the rules and not from the code.
@@ -103,10 +103,10 @@ fn Wish.beats(self, other: Wish) -> Bool {
 }
 
 // `owed` is how many more steps each player has to hold their note for.
-fn wishes(analyzed: Analysis, before: [Note?], owed: [Int], frame: Int, hold: F64) -> List<Wish> {
+fn wishes(analysis: Analysis, before: [Note?], owed: [Int], frame: Int, hold: F64) -> List<Wish> {
   var all = List<Wish>()
-  for at, partial in analyzed.partials {
-    peak = analyzed.peak_at(partial.points.first_where(point => point.frame == frame) else continue)
+  for at, partial in analysis.partials {
+    peak = analysis.peak_at(partial.points.first_where(point => point.frame == frame) else continue)
     var wish = Wish { partial: at, pitch: pitch.nearest(peak.hz), weight: peak.power, player: none }
     for player, part in before {
       if part is some(note) and note.partial == at {
@@ -154,14 +154,14 @@ fn off_middle(instrument: Instrument, note: Pitch) -> Int {
 
 // High in noise, partials wander, and often want the same pitch.
 test "each step of noise is the model's best, and is voiced as well" (seed: Int, ranges: Ranges) {
-  analyzed = analysis.analyze(noise(100ms, seed), Settings { window: 40ms, min_length: 0s })
+  analysis = analyze(noise(100ms, seed), Settings { window: 40ms, min_length: 0s })
   ensemble = ensemble_of(ranges, high_in_noise)
   (hold, min_steps) = (each(0.0, 6.0), each(1, 3))
-  sounding = analyzed.partials_by_frame()
+  sounding = analysis.partials_by_frame()
   var before = List<Note?>(), owed = List.filled(ensemble.size, 0)
-  for frame in 0..analyzed.frames.size by 2 {
-    wanted = wishes(analyzed, before, owed, frame, hold)
-    chord = chord_after(analyzed, before, frame, sounding[frame], ensemble, hold, min_steps)
+  for frame in 0..analysis.frames.size by 2 {
+    wanted = wishes(analysis, before, owed, frame, hold)
+    chord = chord_after(analysis, before, frame, sounding[frame], ensemble, hold, min_steps)
     var weight = 0.0, distance = 0
     for player, part in chord.parts {
       note = part else continue

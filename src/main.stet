@@ -2,7 +2,7 @@
 import cli
 import io
 import system
-import ./analysis { Analysis, Length, Settings }
+import ./analysis { Analysis, Length, Settings, analyze }
 import ./chords
 import ./holding { Hold }
 import ./instruments { Instrument }
@@ -55,16 +55,16 @@ fn analyze_file(file: cli.FileOrDash, settings: Settings) -> Analysis {
   }
 
   recording = wav.decode(bytes) catch e { fail Refusal { message: "{file.text()}: {e.message}" } }
-  analysis.analyze(recording, settings) catch e { fail Refusal { message: e.message } }
+  analyze(recording, settings) catch e { fail Refusal { message: e.message } }
 }
 
-fn follow(sound: Analysis, rank: Count) -> Text {
-  partial = sound.partials.get(rank - 1) else {
-    found = sound.partials.size.with_noun("partial", "partials")
+fn follow(analysis: Analysis, rank: Count) -> Text {
+  partial = analysis.partials.get(rank - 1) else {
+    found = analysis.partials.size.with_noun("partial", "partials")
     fail Refusal { message: "there's no partial {rank}: this sound has {found}" }
   }
 
-  report.path(sound, partial)
+  report.path(analysis, partial)
 }
 
 fn read_ensemble(list: Str) -> List<Instrument> {
@@ -75,14 +75,14 @@ fn read_ensemble(list: Str) -> List<Instrument> {
 
 fn score(file: cli.FileOrDash, scoring: Scoring, settings: Settings) -> Text {
   ensemble = read_ensemble(scoring.ensemble)
-  sound = analyze_file(file, settings)
-  by_frame = sound.partials_by_frame()
+  analysis = analyze_file(file, settings)
+  by_frame = analysis.partials_by_frame()
   printed = scoring.moments.map(moment => {
-    chord = chords.chord_at(sound, by_frame, moment, ensemble) else fail Refusal {
-      message: "--at {moment} is past the recording's end, at {sound.length()}",
+    chord = chords.chord_at(analysis, by_frame, moment, ensemble) else fail Refusal {
+      message: "--at {moment} is past the recording's end, at {analysis.length()}",
     }
 
-    report.chord(sound, chord, ensemble)
+    report.chord(analysis, chord, ensemble)
   })
 
   printed.join("\n")
@@ -90,10 +90,10 @@ fn score(file: cli.FileOrDash, scoring: Scoring, settings: Settings) -> Text {
 
 fn arrange(file: cli.FileOrDash, arranging: Arranging, timing: Timing, settings: Settings) -> Text {
   ensemble = read_ensemble(arranging.ensemble)
-  sound = analyze_file(file, settings)
-  timeline = steps.cut(sound, timing) catch problem {
+  analysis = analyze_file(file, settings)
+  timeline = steps.cut(analysis, timing) catch problem {
     message = match problem {
-      :past_end(to) => "--to {to} is past the recording's end, at {sound.length()}"
+      :past_end(to) => "--to {to} is past the recording's end, at {analysis.length()}"
       :short_step => "--step {timing.step} is under two hops, so lengthen it or shorten --hop"
       :no_whole_step(to) => "there's no whole step of {timing.step} from {timing.from} to {to}"
     }
@@ -101,9 +101,9 @@ fn arrange(file: cli.FileOrDash, arranging: Arranging, timing: Timing, settings:
     fail Refusal { message }
   }
 
-  rows = passage.arrange(sound, timeline, ensemble, arranging.hold, arranging.min_steps)
+  rows = passage.arrange(analysis, timeline, ensemble, arranging.hold, arranging.min_steps)
   if arranging.musicxml { return musicxml.score(rows, ensemble, timing.step) }
-  report.passage(sound, rows, ensemble)
+  report.passage(analysis, rows, ensemble)
 }
 
 fn run(command: Command) -> Text {

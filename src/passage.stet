@@ -15,32 +15,38 @@ pub data Row { start: Duration, chord: Chord, cells: List<Written?> }
 
 // Says that every note is in range and in tune with a partial in the step's frame, and that nothing
 // is doubled.
-spec fn is_valid(sound: Analysis, step: Step, ensemble: [Instrument], chord: Chord) -> Bool {
+spec fn is_valid(analysis: Analysis, step: Step, ensemble: [Instrument], chord: Chord) -> Bool {
   opaque
   is_playable(chord.parts, ensemble)
     and doubles_no_partial(chord.parts)
     and doubles_no_pitch(chord.parts)
     and every part in chord.parts {
-      if part is some(note) { is_in_tune(sound, step.frame, note) }
+      if part is some(note) { is_in_tune(analysis, step.frame, note) }
     }
 }
 
 // Says that the note's partial is within 50 cents of it in each step after `start`, up to `last`.
-spec fn rings_until(sound: Analysis, timeline: [Step], note: Note, start: Int, last: Int) -> Bool {
+spec fn rings_until(
+  analysis: Analysis,
+  timeline: [Step],
+  note: Note,
+  start: Int,
+  last: Int,
+) -> Bool {
   every at, step in timeline {
-    if start < at <= last { still_rings(sound, step.frame, note) }
+    if start < at <= last { still_rings(analysis, step.frame, note) }
   }
 }
 
 // Says that each chord is in its step's frame, counts its notes' ages and holds the young ones.
-spec fn heeds_ages(sound: Analysis, timeline: [Step], played: [Chord], min_steps: Int) -> Bool {
+spec fn heeds_ages(analysis: Analysis, timeline: [Step], played: [Chord], min_steps: Int) -> Bool {
   played.size <= timeline.size and every at, chord in played {
     chord.frame == timeline[at].frame
       and if at == 0 {
         counts_ages([], chord.parts)
       } else {
         counts_ages(played[at - 1].parts, chord.parts)
-          and holds_young(sound, played[at - 1].parts, chord, min_steps)
+          and holds_young(analysis, played[at - 1].parts, chord, min_steps)
       }
   }
 }
@@ -48,7 +54,7 @@ spec fn heeds_ages(sound: Analysis, timeline: [Step], played: [Chord], min_steps
 // A note that's new at `start` and rings until `last` is still with its player then, and its age is
 // its true length.
 proof fn new_note_lasts(
-  sound: Analysis,
+  analysis: Analysis,
   timeline: [Step],
   played: [Chord],
   min_steps: Int,
@@ -56,55 +62,57 @@ proof fn new_note_lasts(
   start: Int,
   last: Int,
 ) {
-  require heeds_ages(sound, timeline, played, min_steps)
+  require heeds_ages(analysis, timeline, played, min_steps)
   require 0 <= start <= last < min(start + min_steps, played.size)
   require 0 <= player < played[start].parts.size
   claim if played[start].parts[player] is some(note) and note.age == 1 {
-    if rings_until(sound, timeline, note, start, last) {
+    if rings_until(analysis, timeline, note, start, last) {
       plays(played[last].parts, player, note)
         and played[last].parts[player]?.age == last - start + 1
     }
   }
 
   if last > start {
-    new_note_lasts(sound, timeline, played, min_steps, player, start, last - 1)
+    new_note_lasts(analysis, timeline, played, min_steps, player, start, last - 1)
   }
 }
 
 fn choose_chords(
-  sound: Analysis,
+  analysis: Analysis,
   timeline: [Step],
   ensemble: [Instrument],
   hold: Hold,
   min_steps: Int,
 ) -> List<Chord> {
   claim result.size == timeline.size
-  claim every at, chord in result { is_valid(sound, timeline[at], ensemble, chord) }
+  claim every at, chord in result { is_valid(analysis, timeline[at], ensemble, chord) }
   claim every at in 1..result.size { keeps_players(result[at - 1].parts, result[at].parts) }
   claim every start, chord in result {
     every player, part in chord.parts {
       every at in start..min(start + min_steps, result.size) {
         if part is some(note) and (start == 0 or not plays(result[start - 1].parts, player, note)) {
-          if rings_until(sound, timeline, note, start, at) { plays(result[at].parts, player, note) }
+          if rings_until(analysis, timeline, note, start, at) {
+            plays(result[at].parts, player, note)
+          }
         }
       }
     }
   } by {
-    new_note_lasts(sound, timeline, result, min_steps, player, start, at)
+    new_note_lasts(analysis, timeline, result, min_steps, player, start, at)
   }
 
-  sounding = sound.partials_by_frame()
+  sounding = analysis.partials_by_frame()
   var chosen = List<Chord>(), before = List<Note?>()
   for at, step in timeline {
     invariant chosen.size == at and doubles_no_partial(before)
     invariant if at > 0 { before == chosen[at - 1].parts } else { before.is_empty() }
-    invariant every done, chord in chosen { is_valid(sound, timeline[done], ensemble, chord) }
+    invariant every done, chord in chosen { is_valid(analysis, timeline[done], ensemble, chord) }
 
     // Each step only looks one step back, and `new_note_lasts` joins those into a whole note.
-    invariant heeds_ages(sound, timeline, chosen, min_steps)
+    invariant heeds_ages(analysis, timeline, chosen, min_steps)
 
     frame = step.frame
-    chord = holding.chord_after(sound, before, frame, sounding[frame], ensemble, hold, min_steps)
+    chord = holding.chord_after(analysis, before, frame, sounding[frame], ensemble, hold, min_steps)
     before = chord.parts
     chosen.push(chord)
   }
@@ -118,14 +126,16 @@ fn continues(note: Note, before: Note?) -> Bool {
   before is some(earlier) and earlier.partial == note.partial and earlier.pitch == note.pitch
 }
 
-fn level_of(sound: Analysis, note: Note, step: Step) -> F64 {
-  dynamics.level(sound, sound.partials[note.partial], step)
+fn level_of(analysis: Analysis, note: Note, step: Step) -> F64 {
+  dynamics.level(analysis, analysis.partials[note.partial], step)
 }
 
-fn highest_level(sound: Analysis, timeline: [Step], played: [Chord]) -> F64 {
+fn highest_level(analysis: Analysis, timeline: [Step], played: [Chord]) -> F64 {
   var highest = 0.0
   for at, chord in played {
-    for note in chord.notes() { highest = max(highest, level_of(sound, note, timeline[at])) }
+    for note in chord.notes() {
+      highest = max(highest, level_of(analysis, note, timeline[at]))
+    }
   }
 
   highest
@@ -133,14 +143,14 @@ fn highest_level(sound: Analysis, timeline: [Step], played: [Chord]) -> F64 {
 
 // Returns a row for each step.
 pub fn arrange(
-  sound: Analysis,
+  analysis: Analysis,
   timeline: [Step],
   ensemble: [Instrument],
   hold: Hold,
   min_steps: Int,
 ) -> List<Row> {
   claim result.size == timeline.size
-  claim every at, row in result { is_valid(sound, timeline[at], ensemble, row.chord) }
+  claim every at, row in result { is_valid(analysis, timeline[at], ensemble, row.chord) }
   claim every at in 1..result.size {
     keeps_players(result[at - 1].chord.parts, result[at].chord.parts)
   }
@@ -166,7 +176,7 @@ pub fn arrange(
     every player, cell in row.cells {
       if cell?.is_held == false and row.chord.parts[player] is some(note) {
         every at in start + 1..min(start + min_steps, result.size) {
-          if rings_until(sound, timeline, note, start, at) {
+          if rings_until(analysis, timeline, note, start, at) {
             result[at].cells[player]?.is_held == true
           }
         }
@@ -174,13 +184,13 @@ pub fn arrange(
     }
   }
 
-  played = choose_chords(sound, timeline, ensemble, hold, min_steps)
-  highest = highest_level(sound, timeline, played)
+  played = choose_chords(analysis, timeline, ensemble, hold, min_steps)
+  highest = highest_level(analysis, timeline, played)
   List.filled_by(timeline.size, at => {
     cells = List.filled_by(ensemble.size, player => {
       played[at].parts[player].map(note => Written {
         pitch: note.pitch,
-        dynamic: Dynamic.of(level_of(sound, note, timeline[at]), highest),
+        dynamic: Dynamic.of(level_of(analysis, note, timeline[at]), highest),
         is_held: at > 0 and continues(note, played[at - 1].parts[player]),
       })
     })

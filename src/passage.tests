@@ -1,4 +1,4 @@
-import ./analysis { Settings }
+import ./analysis { Settings, analyze }
 import ./sounds { gliding_sine, sine, sound }
 import ./steps { Timing }
 import ./wav { Recording }
@@ -14,9 +14,9 @@ fn scored(
   timing: Timing = Timing {},
   min_steps: Int = 1,
 ) -> List<Text> {
-  analyzed = analysis.analyze(recording, Settings {})
+  analysis = analyze(recording, Settings {})
   players = instruments.parse_ensemble(ensemble)
-  arrange(analyzed, steps.cut(analyzed, timing), players, 6.0, min_steps)
+  arrange(analysis, steps.cut(analysis, timing), players, 6.0, min_steps)
     .map(row => row.cells.map(spelled).join(", "))
 }
 

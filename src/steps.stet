@@ -15,26 +15,26 @@ pub type Problem = past_end(to: Duration) | short_step | no_whole_step(to: Durat
 // A step is heard in `frame`. The frames whose times lie in it are `first_frame..end_frame`.
 pub data Step { start: Length, frame: Size, first_frame: Int, end_frame: Int }
 
-fn step_at(sound: Analysis, start: Length, length: Length) -> Step {
+fn step_at(analysis: Analysis, start: Length, length: Length) -> Step {
   end = start + length
   Step {
     start,
-    frame: sound.frame_between(start, end),
-    first_frame: sound.first_frame_from(start),
-    end_frame: sound.first_frame_from(end),
+    frame: analysis.frame_between(start, end),
+    first_frame: analysis.first_frame_from(start),
+    end_frame: analysis.first_frame_from(end),
   }
 }
 
 // Returns the whole steps that end by `timing.to`.
-pub fn cut(sound: Analysis, timing: Timing) -> List<Step> {
+pub fn cut(analysis: Analysis, timing: Timing) -> List<Step> {
   spec from = timing.from.micros()
   spec length = timing.step.micros()
-  spec end = timing.to else sound.length()
+  spec end = timing.to else analysis.length()
 
   // Nothing else is refused.
   claim succeeds
-    == (not sound.has_ended_by(end)
-      and sound.spans_hops(timing.step, 2)
+    == (not analysis.has_ended_by(end)
+      and analysis.spans_hops(timing.step, 2)
       and from + length <= end.micros())
 
   // The steps follow one another from the start, and there's no room for another.
@@ -48,13 +48,15 @@ pub fn cut(sound: Analysis, timing: Timing) -> List<Step> {
 
   // Each is heard in the frame that a chord at its middle would be.
   claim if succeeds and length % 2 == 0 {
-    every step in result { step.frame == sound.frame_at(step.start + timing.step / 2) }
+    every step in result {
+      step.frame == analysis.frame_at(step.start + timing.step / 2)
+    }
   }
 
-  to = timing.to else sound.length()
-  if sound.frame_at(to) is none { fail Problem.past_end(to) }
-  if not sound.spans_hops(timing.step, 2) { fail Problem.short_step }
+  to = timing.to else analysis.length()
+  if analysis.frame_at(to) is none { fail Problem.past_end(to) }
+  if not analysis.spans_hops(timing.step, 2) { fail Problem.short_step }
   count = (to - timing.from) / timing.step
   if count < 1 { fail Problem.no_whole_step(to) }
-  List.filled_by(count, at => step_at(sound, timing.from + timing.step * at, timing.step))
+  List.filled_by(count, at => step_at(analysis, timing.from + timing.step * at, timing.step))
 }

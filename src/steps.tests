@@ -1,9 +1,9 @@
-import ./analysis { Settings }
+import ./analysis { Settings, analyze }
 import ./sounds { sound }
 import ./wav { Recording }
 
 // Its frames are 10 ms apart.
-fn silence() -> Analysis { analysis.analyze(sound(1200ms, _ => 0.0), Settings {}) }
+fn silence() -> Analysis { analyze(sound(1200ms, _ => 0.0), Settings {}) }
 
 fn starts(timing: Timing) -> List<Duration> { cut(silence(), timing).map(step => step.start) }
 
@@ -24,13 +24,13 @@ test "a step has the frame at its start, but not the one at its end" {
 }
 
 test "an end past the recording's, a step under two hops and an empty passage are refused" {
-  analyzed = silence()
-  expect cut(analyzed, Timing { to: 1200ms, step: 20ms }).size == 60
-  expect cut(analyzed, Timing { to: each(1_200_125us, 100_000_000h) }) fails :past_end(_)
-  expect cut(analyzed, Timing { step: each(0s, 19_999us) }) fails :short_step
-  expect cut(analyzed, Timing { from: each(701ms, 1200ms, 100_000_000h) }) fails :no_whole_step(_)
-  expect cut(analyzed, Timing { from: 1s, to: 100ms }) fails :no_whole_step(_)
-  expect cut(analyzed, Timing { step: each(1201ms, 100_000_000h) }) fails :no_whole_step(_)
+  analysis = silence()
+  expect cut(analysis, Timing { to: 1200ms, step: 20ms }).size == 60
+  expect cut(analysis, Timing { to: each(1_200_125us, 100_000_000h) }) fails :past_end(_)
+  expect cut(analysis, Timing { step: each(0s, 19_999us) }) fails :short_step
+  expect cut(analysis, Timing { from: each(701ms, 1200ms, 100_000_000h) }) fails :no_whole_step(_)
+  expect cut(analysis, Timing { from: 1s, to: 100ms }) fails :no_whole_step(_)
+  expect cut(analysis, Timing { step: each(1201ms, 100_000_000h) }) fails :no_whole_step(_)
 }
 
 type Micros = Int where 0 <= it <= 2000
@@ -44,18 +44,18 @@ test "a step is heard where a chord at its middle is, and that frame lies in it"
 ) {
   rate = each(44_100, 96_000)
   recording = Recording { rate, channels: [List.filled(rate / 200, F32(0.0))] }
-  analyzed = analysis.analyze(recording, Settings { window: 500us, hop: 1us * hop / 2 + 12us })
+  analysis = analyze(recording, Settings { window: 500us, hop: 1us * hop / 2 + 12us })
   length = 1us * (hop + 24 + extra)
-  for step in cut(analyzed, Timing { from: 1us * from, step: length }) {
+  for step in cut(analysis, Timing { from: 1us * from, step: length }) {
     if length.micros() % 2 == 0 {
-      expect step.frame == analyzed.frame_at(step.start + length / 2)
+      expect step.frame == analysis.frame_at(step.start + length / 2)
     }
 
     expect step.first_frame <= step.frame < step.end_frame
     (start, end) = (step.start.float_seconds(), (step.start + length).float_seconds())
-    for frame in 0..analyzed.frames.size {
+    for frame in 0..analysis.frames.size {
       expect (step.first_frame <= frame < step.end_frame)
-        == (start <= analyzed.seconds_at(frame) < end)
+        == (start <= analysis.seconds_at(frame) < end)
     }
   }
 }
@@ -63,8 +63,8 @@ test "a step is heard where a chord at its middle is, and that frame lies in it"
 // Half of this step is 10.5 us. A sample is 10.4 us, so rounding that down would leave the step.
 test "the shortest steps are heard in their own frames" {
   recording = Recording { rate: 96_000, channels: [List.filled(960, F32(0.0))] }
-  analyzed = analysis.analyze(recording, Settings { window: 500us, hop: 11us })
-  for step in cut(analyzed, Timing { step: 21us }) {
+  analysis = analyze(recording, Settings { window: 500us, hop: 11us })
+  for step in cut(analysis, Timing { step: 21us }) {
     expect step.first_frame <= step.frame < step.end_frame
   }
 }
