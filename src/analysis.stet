@@ -1,26 +1,12 @@
 // Turns a recording into its partials, ranked by energy.
-import cli
 import math
-import ./spectrum { Floor, Frame, Framing, Peak }
+import ./ranking
+import ./settings { Length, Settings }
+import ./spectrum { Frame, Framing, Peak }
 import ./tracking {
   Partial, Point, has_no_gap_beyond, has_one_peak_per_frame, has_real_peaks, shares_no_peak,
 }
 import ./wav { Recording, SampleRate }
-
-pub type Length = Duration where it >= 0s, "can't be negative"
-type Cents = F64 where it >= 0.0, "can't be negative"
-
-pub data Settings {
-  window: Length = 100ms,  // the length of a frame: longer tells closer tones apart
-  hop: Length? = none,  // the time from one frame to the next (a tenth of the window by default)
-  gap: Length? = none,  // the longest silence that a partial survives (half the window by default)
-  // drop partials that sound for less than this (the window by default)
-  min_length: Length? = none,
-  glide: Cents = 50.0,  // how far a partial may move from one peak to its next
-  floor: Floor = 60.0,  // ignore peaks this far below the highest sample
-}
-
-pub Settings is cli.Cli { glide as "--glide CENTS", floor as "--floor DB" }
 
 pub table Problem | message: Str {
   too_short       | "the recording is shorter than one frame, so try a shorter --window"
@@ -72,7 +58,7 @@ spec fn Analysis.keeps_gap(self, gap: Duration) -> Bool {
 
 fn choose_framing(recording: Recording, settings: Settings) -> Framing {
   window = samples_in(settings.window, recording.rate)
-  hop = samples_in(settings.hop else (settings.window / 10), recording.rate)
+  hop = samples_in(settings.hop_or_default(), recording.rate)
   if window > recording.size() { fail Problem.too_short }
   if hop == 0 { fail Problem.no_hop }
   if hop >= window { fail Problem.no_overlap }
@@ -92,32 +78,8 @@ fn limits_of(framing: Framing, rate: SampleRate, max_gap: Size, max_glide: F64) 
   }
 }
 
-fn energy(frames: [Frame], partial: Partial) -> F64 {
-  math.sum_of(partial.points, point => tracking.peak_at(frames, point).energy)
-}
-
-// `min_length` is in samples, and each peak stands for one hop of sound.
-fn drop_short(edit partials: List<Partial>, hop: Size, min_length: i128) {
-  claim partials == (old partials).filter(partial => partial.points.size * hop >= min_length)
-  claim if shares_no_peak(old partials) { shares_no_peak(partials) }
-
-  partials.retain(partial => i128(partial.points.size) * hop >= min_length)
-}
-
-// Puts the strongest first.
-fn rank(edit partials: List<Partial>, frames: [Frame]) {
-  claim is_permutation(partials, old partials)
-  claim if shares_no_peak(old partials) { shares_no_peak(partials) }
-  claim every lower in 0..partials.size {
-    every higher in 0..lower {
-      not (energy(frames, partials[lower]) > energy(frames, partials[higher]))
-    }
-  }
-
-  partials.sort_by(partial => -energy(frames, partial))
-}
-
 pub fn analyze(recording: Recording, settings: Settings) -> Analysis {
+  // The defaults are spelled out again here, so that a slip in settings.stet breaks a claim.
   spec window_asked = whole_samples(settings.window, recording.rate)
   spec hop_asked = whole_samples(settings.hop else (settings.window / 10), recording.rate)
   spec gap_asked = settings.gap else (settings.window / 2)
@@ -167,14 +129,14 @@ pub fn analyze(recording: Recording, settings: Settings) -> Analysis {
   frames = spectrum.find_frames(recording, framing, settings.floor)
 
   // No gap can have more frames than the recording has.
-  gap = samples_in(settings.gap else (settings.window / 2), recording.rate)
+  gap = samples_in(settings.gap_or_default(), recording.rate)
   max_gap = Int(min(gap / framing.hop, frames.size))
   limits = limits_of(framing, recording.rate, max_gap, settings.glide)
   var partials = tracking.link_peaks(frames, limits)
 
-  min_length = samples_in(settings.min_length else settings.window, recording.rate)
-  drop_short(edit partials, framing.hop, min_length)
-  rank(edit partials, frames)
+  min_length = samples_in(settings.min_length_or_default(), recording.rate)
+  ranking.drop_short(edit partials, framing.hop, min_length)
+  ranking.rank(edit partials, frames)
   Analysis {
     rate: recording.rate,
     sample_count: recording.size(),
@@ -262,7 +224,7 @@ pub fn Analysis.partials_by_frame(self) -> List<List<Size>> {
   sounding
 }
 
-pub fn Analysis.energy_of(self, partial: Partial) -> F64 { energy(@frames, partial) }
+pub fn Analysis.energy_of(self, partial: Partial) -> F64 { ranking.energy(@frames, partial) }
 
 // Returns the partial's mean frequency, in which its loud peaks count for the most.
 pub fn Analysis.mean_hz(self, partial: Partial) -> F64 {

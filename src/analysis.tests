@@ -46,16 +46,6 @@ test "energy is that of the samples, wherever they lie" (lead: LeadMs, decay: De
   expect 0.85 < analysis.energy_of(analysis.partials[0]) / in_samples < 1.001
 }
 
-test "partials of equal energy are ranked by birth" {
-  frames: List<Frame> = [1.0, 2.0, 1.0, 2.0].map(energy => {
-    Frame { peaks: [Peak { hz: 440.0, power: 1.0, energy }], power: 1.0, energy }
-  })
-
-  var partials = List.filled_by(4, frame => Partial { points: [Point { frame, peak: 0 }] })
-  rank(edit partials, frames)
-  expect partials.map(partial => partial.first().frame) == [1, 3, 0, 2]
-}
-
 // The frequency is 400 + 100 * time, and the power falls as exp(-8 * time). With the first frames
 // repeating the one at 50 ms, the power is centered on 0.136 s. A plain mean would be 450.
 test "a partial's frequency is nearest to where it's loud" {

@@ -1,9 +1,10 @@
 // Reduces the partials that sound in one frame to a chord for an ensemble.
 import graph
 import math
-import ./analysis { Analysis, Length }
+import ./analysis { Analysis }
 import ./instruments { Instrument }
 import ./pitch { Pitch }
+import ./settings { Length }
 import ./tracking { Point }
 
 // `partial` is a position in the analysis's partials, and `point` is its peak in the chord's frame.

@@ -1,5 +1,6 @@
-import ./analysis { Settings, analyze }
+import ./analysis { analyze }
 import ./ensembles { Low, Ranges, ensemble_of, high_in_noise }
+import ./settings { Settings }
 import ./sounds { noise, sine, sound }
 import ./spectrum { Peak }
 

@@ -1,4 +1,5 @@
-import ./analysis { Settings, analyze }
+import ./analysis { analyze }
+import ./settings { Settings }
 import ./sounds { sine, sound }
 
 fn dynamic_at(below: F64) -> Text { Dynamic.of(0.03 * 10.0.pow(-below / 10.0), 0.03).name }

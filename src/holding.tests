@@ -1,6 +1,7 @@
-import ./analysis { Settings, analyze }
+import ./analysis { analyze }
 import ./ensembles { Ranges, ensemble_of, high_in_noise }
 import ./pitch { Pitch }
+import ./settings { Settings }
 import ./sounds { noise, sine, sound }
 import ./tracking { Point }
 

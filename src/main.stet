@@ -2,13 +2,14 @@
 import cli
 import io
 import system
-import ./analysis { Analysis, Length, Settings, analyze }
+import ./analysis { Analysis, analyze }
 import ./chords
 import ./holding { Hold }
 import ./instruments { Instrument }
 import ./musicxml
 import ./passage
 import ./report
+import ./settings { Length, Settings }
 import ./steps { Timing }
 import ./wav
 

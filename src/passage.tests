@@ -1,4 +1,5 @@
-import ./analysis { Settings, analyze }
+import ./analysis { analyze }
+import ./settings { Settings }
 import ./sounds { gliding_sine, sine, sound }
 import ./steps { Timing }
 import ./wav { Recording }

@@ -1,6 +1,7 @@
 // Cuts a passage of a recording into steps of equal length.
 import cli
-import ./analysis { Analysis, Length }
+import ./analysis { Analysis }
+import ./settings { Length }
 
 pub data Timing {
   from: Length = 0s,     // where the passage starts

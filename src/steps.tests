@@ -1,4 +1,5 @@
-import ./analysis { Settings, analyze }
+import ./analysis { analyze }
+import ./settings { Settings }
 import ./sounds { sound }
 import ./wav { Recording }
 
