@@ -1,7 +1,8 @@
 // Turns a recording into its partials, ranked by energy.
 import math
+import ./frame_times { FrameTimes, fits_in, samples_in, whole_samples }
 import ./ranking
-import ./settings { Length, Settings }
+import ./settings { Settings }
 import ./spectrum { Frame, Framing, Peak }
 import ./tracking {
   Partial, Point, has_no_gap_beyond, has_one_peak_per_frame, has_real_peaks, shares_no_peak,
@@ -16,9 +17,7 @@ pub table Problem | message: Str {
 
 // A partial's rank is its position in `partials`, plus 1.
 pub type Analysis {
-  rate: SampleRate,
-  sample_count: Size,
-  framing: Framing,
+  pub readonly times: FrameTimes,
   pub readonly max_gap: Size,
   pub readonly frames: List<Frame>,
   pub readonly partials: List<Partial>,
@@ -28,22 +27,7 @@ pub type Analysis {
   claim every partial in @partials { has_one_peak_per_frame(partial) }
   claim every partial in @partials { has_no_gap_beyond(partial, @max_gap) }
   claim every partial in @partials { has_real_peaks(partial, @frames) }
-  claim @framing.reaches(@frames.size, @sample_count)
-
-// Returns the number of whole samples in a length of time.
-fn samples_in(length: Length, rate: SampleRate) -> i128 { i128(length.micros()) * rate / 1_000_000 }
-
-// Says that this many samples take no longer than `length`. Nothing is rounded.
-pub spec fn fits_in(samples: Int, rate: Int, length: Duration) -> Bool {
-  samples * 1_000_000 <= length.micros() * rate
-}
-
-// Returns the most samples that fit in `length`.
-pub spec fn whole_samples(length: Length, rate: SampleRate) -> Int {
-  claim fits_in(result, rate, length) and not fits_in(result + 1, rate, length)
-
-  length.micros() * rate / 1_000_000
-}
+  claim @times.frame_count == @frames.size
 
 // Says that no partial resumes after a silence that's longer than `gap`. Each frame in which it has
 // no peak is one hop of silence.
@@ -51,7 +35,7 @@ spec fn Analysis.keeps_gap(self, gap: Duration) -> Bool {
   every partial in @partials {
     every at in 1..partial.points.size {
       silent_frames = partial.points[at].frame - partial.points[at - 1].frame - 1
-      fits_in(silent_frames * @framing.hop, @rate, gap)
+      fits_in(silent_frames * @times.framing.hop, @times.rate, gap)
     }
   }
 }
@@ -90,10 +74,10 @@ pub fn analyze(recording: Recording, settings: Settings) -> Analysis {
 
   // The frames are those that the settings ask for.
   claim if succeeds {
-    result.rate == recording.rate
-      and result.sample_count == recording.size()
-      and result.framing.window == window_asked
-      and result.framing.hop == hop_asked
+    result.times.rate == recording.rate
+      and result.times.sample_count == recording.size()
+      and result.times.framing.window == window_asked
+      and result.times.framing.hop == hop_asked
   }
 
   // A partial that's silent beyond the gap that was asked for never resumes.
@@ -101,15 +85,15 @@ pub fn analyze(recording: Recording, settings: Settings) -> Analysis {
 
   // Nor is the limit any stricter than was asked for.
   claim if succeeds and result.max_gap < result.frames.size {
-    not fits_in((result.max_gap + 1) * result.framing.hop, recording.rate, gap_asked)
+    not fits_in((result.max_gap + 1) * result.times.framing.hop, recording.rate, gap_asked)
   }
 
   // The partials are all those that sound for long enough, at the floor and the glide that were
   // asked for.
   claim if succeeds {
-    limits = limits_of(result.framing, recording.rate, result.max_gap, settings.glide)
+    limits = limits_of(result.times.framing, recording.rate, result.max_gap, settings.glide)
     linked = tracking.link_peaks(result.frames, limits)
-    identical(result.frames, spectrum.find_frames(recording, result.framing, settings.floor))
+    identical(result.frames, spectrum.find_frames(recording, result.times.framing, settings.floor))
       and is_permutation(
         result.partials,
         linked.filter(partial => partial.points.size * hop_asked >= length_asked),
@@ -138,9 +122,7 @@ pub fn analyze(recording: Recording, settings: Settings) -> Analysis {
   ranking.drop_short(edit partials, framing.hop, min_length)
   ranking.rank(edit partials, frames)
   Analysis {
-    rate: recording.rate,
-    sample_count: recording.size(),
-    framing,
+    times: FrameTimes(recording, framing, frames.size),
     max_gap,
     total_energy: math.sum_of(frames, frame => frame.energy),
     frames,
@@ -149,60 +131,6 @@ pub fn analyze(recording: Recording, settings: Settings) -> Analysis {
 }
 
 pub fn Analysis.peak_at(self, point: Point) -> Peak { tracking.peak_at(@frames, point) }
-
-pub fn Analysis.seconds_at(self, frame: Size) -> F64 { F64(frame * @framing.hop) / F64(@rate) }
-
-pub fn Analysis.length(self) -> Duration { 1s * @sample_count / @rate }
-
-pub spec fn Analysis.has_ended_by(self, moment: Length) -> Bool {
-  whole_samples(moment, @rate) > @sample_count
-}
-
-// Says that there's such a frame, and that its time is within half a hop of the moment's sample.
-pub spec fn Analysis.is_nearest_frame(self, frame: Int, moment: Length) -> Bool {
-  distance = (frame * @framing.hop - whole_samples(moment, @rate)).abs()
-  0 <= frame < @frames.size and 2 * distance <= @framing.hop
-}
-
-// Returns the frame that's nearest to the moment, or none if the recording has ended by then.
-pub fn Analysis.frame_at(self, moment: Length) -> Size? {
-  claim (result is none) == @has_ended_by(moment)
-  claim if result is some(frame) { @is_nearest_frame(frame, moment) }
-
-  sample = samples_in(moment, @rate)
-  if sample > @sample_count { return none }
-  @framing.nearest_frame(Int(sample))
-}
-
-// Returns whether a length of time is at least this many hops.
-pub fn Analysis.spans_hops(self, length: Length, hops: u8) -> Bool {
-  claim result == fits_in(hops * @framing.hop, @rate, length)
-
-  samples_in(length, @rate) >= i128(hops) * @framing.hop
-}
-
-// Says that the frame's time is earlier than the moment. Nothing is rounded.
-pub spec fn Analysis.is_before(self, frame: Int, moment: Duration) -> Bool {
-  frame * @framing.hop * 1_000_000 < moment.micros() * @rate
-}
-
-// Returns the first frame whose time is the moment or later, which may be past the last frame.
-pub fn Analysis.first_frame_from(self, moment: Length) -> Int {
-  claim @is_before(result - 1, moment) and not @is_before(result, moment)
-
-  per_frame = i128(@framing.hop) * 1_000_000
-  Int((i128(moment.micros()) * @rate + per_frame - 1) / per_frame)
-}
-
-// Returns the frame that's nearest to halfway between two moments. That may be on half a
-// microsecond, which a Duration can't hold.
-pub fn Analysis.frame_between(self, start: Length, end: Length) -> Size {
-  claim every middle: Length {
-    if middle - start == end - middle and not @has_ended_by(middle) { result == @frame_at(middle) }
-  }
-
-  @framing.nearest_frame(Int((i128(start.micros()) + end.micros()) * @rate / 2_000_000))
-}
 
 // Says that each partial is listed under every frame in which it has a peak.
 pub spec fn Analysis.is_indexed_by(self, by_frame: [List<Size>]) -> Bool {

@@ -41,7 +41,7 @@ test "energy is that of the samples, wherever they lie" (lead: LeadMs, decay: De
     Settings { hop: each(4ms, 10ms), min_length: 0s },
   )
 
-  in_samples = math.sum_of(samples, sample => F64(sample).powi(2)) / F64(analysis.framing.hop)
+  in_samples = math.sum_of(samples, sample => F64(sample).powi(2)) / F64(analysis.times.framing.hop)
   expect (analysis.total_energy / in_samples).is_near(1.0, 0.001)
   expect 0.85 < analysis.energy_of(analysis.partials[0]) / in_samples < 1.001
 }
@@ -87,7 +87,8 @@ test "a glide of an octave is one partial, which is at the right pitch all along
   expect analysis.partials.size == 1
   expect analysis.partials[0].points.size == 101
   for point in analysis.partials[0].points[5..96] {
-    expect analysis.peak_at(point).hz.is_near(400.0 + 400.0 * analysis.seconds_at(point.frame), 0.1)
+    expect analysis.peak_at(point).hz
+      .is_near(400.0 + 400.0 * analysis.times.seconds_at(point.frame), 0.1)
   }
 
   for point in analysis.partials[0].points {
@@ -117,8 +118,8 @@ test "a pause of the gap, a window and a hop always ends a partial" (gap: GapMs,
   analysis = analyze(recording, Settings { window: 50ms, hop: 1ms * hop, gap: 1ms * gap })
   expect analysis.partials.size >= 2
   for partial in analysis.partials {
-    expect analysis.seconds_at(partial.first().frame) >= resumes_at - 0.025
-      or analysis.seconds_at(partial.last().frame) <= 0.125
+    expect analysis.times.seconds_at(partial.first().frame) >= resumes_at - 0.025
+      or analysis.times.seconds_at(partial.last().frame) <= 0.125
   }
 }
 
@@ -189,13 +190,6 @@ test "the partials of noise are in order of energy, and hold no more than there 
   }
 
   expect 0.0 < total <= analysis.total_energy * (1.0 + 1e-12)
-}
-
-test "every moment up to the very end has a nearest frame" {
-  analysis = analyze(sound(106ms, _ => 0.0), Settings {})
-  expect [0s, 4ms, 5ms, 104ms, 106ms].map(moment => analysis.frame_at(moment)) == [0, 0, 1, 10, 11]
-  expect analysis.frames.size == 12
-  expect analysis.frame_at(each(107ms, 100_000_000h)) is none
 }
 
 // Returns the position of the partial that's nearest to this frequency in a frame.

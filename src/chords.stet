@@ -234,8 +234,8 @@ pub fn chord_at(
   ensemble: [Instrument],
 ) -> Chord? {
   proved require analysis.is_indexed_by(by_frame)
-  claim (result is none) == analysis.has_ended_by(moment)
-  claim if result is some(chord) { analysis.is_nearest_frame(chord.frame, moment) }
+  claim (result is none) == analysis.times.has_ended_by(moment)
+  claim if result is some(chord) { analysis.times.is_nearest_frame(chord.frame, moment) }
   claim if result is some(chord) { is_playable(chord.parts, ensemble) }
   claim if result is some(chord) {
     doubles_no_partial(chord.parts) and doubles_no_pitch(chord.parts)
@@ -259,7 +259,7 @@ pub fn chord_at(
     }
   }
 
-  frame = try analysis.frame_at(moment)
+  frame = try analysis.times.frame_at(moment)
   candidates = sounding_notes(analysis, by_frame, frame)
   parts = orchestrate(candidates, ensemble)
 

@@ -80,7 +80,7 @@ fn score(file: cli.FileOrDash, scoring: Scoring, settings: Settings) -> Text {
   by_frame = analysis.partials_by_frame()
   printed = scoring.moments.map(moment => {
     chord = chords.chord_at(analysis, by_frame, moment, ensemble) else fail Refusal {
-      message: "--at {moment} is past the recording's end, at {analysis.length()}",
+      message: "--at {moment} is past the recording's end, at {analysis.times.length()}",
     }
 
     report.chord(analysis, chord, ensemble)
@@ -92,9 +92,9 @@ fn score(file: cli.FileOrDash, scoring: Scoring, settings: Settings) -> Text {
 fn arrange(file: cli.FileOrDash, arranging: Arranging, timing: Timing, settings: Settings) -> Text {
   ensemble = read_ensemble(arranging.ensemble)
   analysis = analyze_file(file, settings)
-  timeline = steps.cut(analysis, timing) catch problem {
+  timeline = steps.cut(analysis.times, timing) catch problem {
     message = match problem {
-      :past_end(to) => "--to {to} is past the recording's end, at {analysis.length()}"
+      :past_end(to) => "--to {to} is past the recording's end, at {analysis.times.length()}"
       :short_step => "--step {timing.step} is under two hops, so lengthen it or shorten --hop"
       :no_whole_step(to) => "there's no whole step of {timing.step} from {timing.from} to {to}"
     }

@@ -38,8 +38,8 @@ fn partial_row(analysis: Analysis, rank: Int, partial: Partial) -> List<Text> {
     hz.to_fixed(2),
     pitch.name(pitch.nearest(hz)),
     cents(hz),
-    analysis.seconds_at(partial.first().frame).to_fixed(3),
-    analysis.seconds_at(partial.last().frame).to_fixed(3),
+    analysis.times.seconds_at(partial.first().frame).to_fixed(3),
+    analysis.times.seconds_at(partial.last().frame).to_fixed(3),
     decibels(loudest),
     percent(analysis.energy_of(partial) / analysis.total_energy),
   ]
@@ -70,7 +70,7 @@ pub fn path(analysis: Analysis, partial: Partial) -> Text {
   for point in partial.points {
     peak = analysis.peak_at(point)
     rows.push([
-      analysis.seconds_at(point.frame).to_fixed(3),
+      analysis.times.seconds_at(point.frame).to_fixed(3),
       peak.hz.to_fixed(2),
       pitch.name(pitch.nearest(peak.hz)),
       cents(peak.hz),
@@ -101,7 +101,7 @@ pub fn chord(analysis: Analysis, played: Chord, ensemble: [Instrument]) -> Text 
     ])
   }
 
-  time = analysis.seconds_at(played.frame).to_fixed(3)
+  time = analysis.times.seconds_at(played.frame).to_fixed(3)
   share = percent(played.share_of(analysis))
   "At {time} s, the chord captures {share} of the sound\n{aligned(rows, "<<>>>>>")}"
 }

@@ -1,6 +1,6 @@
 // Cuts a passage of a recording into steps of equal length.
 import cli
-import ./analysis { Analysis }
+import ./frame_times { FrameTimes, fits_in, samples_in }
 import ./settings { Length }
 
 pub data Timing {
@@ -16,26 +16,59 @@ pub type Problem = past_end(to: Duration) | short_step | no_whole_step(to: Durat
 // A step is heard in `frame`. The frames whose times lie in it are `first_frame..end_frame`.
 pub data Step { start: Length, frame: Size, first_frame: Int, end_frame: Int }
 
-fn step_at(analysis: Analysis, start: Length, length: Length) -> Step {
+// A step has to be at least two hops long, so that the frame that's nearest to its middle always
+// lies in it. Its notes' levels are measured in its own frames.
+fn spans_two_hops(times: FrameTimes, length: Length) -> Bool {
+  claim result == fits_in(2 * times.framing.hop, times.rate, length)
+
+  samples_in(length, times.rate) >= 2 * times.framing.hop
+}
+
+// Says that the frame's time is earlier than the moment. Nothing is rounded.
+spec fn is_before(times: FrameTimes, frame: Int, moment: Duration) -> Bool {
+  frame * times.framing.hop * 1_000_000 < moment.micros() * times.rate
+}
+
+// Returns the first frame whose time is the moment or later, which may be past the last frame.
+fn first_frame_from(times: FrameTimes, moment: Length) -> Int {
+  claim is_before(times, result - 1, moment) and not is_before(times, result, moment)
+
+  per_frame = i128(times.framing.hop) * 1_000_000
+  Int((i128(moment.micros()) * times.rate + per_frame - 1) / per_frame)
+}
+
+// Returns the frame that's nearest to halfway between two moments. That may be on half a
+// microsecond, which a Duration can't hold.
+fn frame_between(times: FrameTimes, start: Length, end: Length) -> Size {
+  claim every middle: Length {
+    if middle - start == end - middle and not times.has_ended_by(middle) {
+      result == times.frame_at(middle)
+    }
+  }
+
+  times.framing.nearest_frame(Int((i128(start.micros()) + end.micros()) * times.rate / 2_000_000))
+}
+
+fn step_at(times: FrameTimes, start: Length, length: Length) -> Step {
   end = start + length
   Step {
     start,
-    frame: analysis.frame_between(start, end),
-    first_frame: analysis.first_frame_from(start),
-    end_frame: analysis.first_frame_from(end),
+    frame: frame_between(times, start, end),
+    first_frame: first_frame_from(times, start),
+    end_frame: first_frame_from(times, end),
   }
 }
 
 // Returns the whole steps that end by `timing.to`.
-pub fn cut(analysis: Analysis, timing: Timing) -> List<Step> {
+pub fn cut(times: FrameTimes, timing: Timing) -> List<Step> {
   spec from = timing.from.micros()
   spec length = timing.step.micros()
-  spec end = timing.to else analysis.length()
+  spec end = timing.to else times.length()
 
   // Nothing else is refused.
   claim succeeds
-    == (not analysis.has_ended_by(end)
-      and analysis.spans_hops(timing.step, 2)
+    == (not times.has_ended_by(end)
+      and spans_two_hops(times, timing.step)
       and from + length <= end.micros())
 
   // The steps follow one another from the start, and there's no room for another.
@@ -49,15 +82,13 @@ pub fn cut(analysis: Analysis, timing: Timing) -> List<Step> {
 
   // Each is heard in the frame that a chord at its middle would be.
   claim if succeeds and length % 2 == 0 {
-    every step in result {
-      step.frame == analysis.frame_at(step.start + timing.step / 2)
-    }
+    every step in result { step.frame == times.frame_at(step.start + timing.step / 2) }
   }
 
-  to = timing.to else analysis.length()
-  if analysis.frame_at(to) is none { fail Problem.past_end(to) }
-  if not analysis.spans_hops(timing.step, 2) { fail Problem.short_step }
+  to = timing.to else times.length()
+  if times.frame_at(to) is none { fail Problem.past_end(to) }
+  if not spans_two_hops(times, timing.step) { fail Problem.short_step }
   count = (to - timing.from) / timing.step
   if count < 1 { fail Problem.no_whole_step(to) }
-  List.filled_by(count, at => step_at(analysis, timing.from + timing.step * at, timing.step))
+  List.filled_by(count, at => step_at(times, timing.from + timing.step * at, timing.step))
 }

@@ -4,7 +4,7 @@ import ./sounds { sound }
 import ./wav { Recording }
 
 // Its frames are 10 ms apart.
-fn silence() -> Analysis { analyze(sound(1200ms, _ => 0.0), Settings {}) }
+fn silence() -> FrameTimes { analyze(sound(1200ms, _ => 0.0), Settings {}).times }
 
 fn starts(timing: Timing) -> List<Duration> { cut(silence(), timing).map(step => step.start) }
 
@@ -25,13 +25,13 @@ test "a step has the frame at its start, but not the one at its end" {
 }
 
 test "an end past the recording's, a step under two hops and an empty passage are refused" {
-  analysis = silence()
-  expect cut(analysis, Timing { to: 1200ms, step: 20ms }).size == 60
-  expect cut(analysis, Timing { to: each(1_200_125us, 100_000_000h) }) fails :past_end(_)
-  expect cut(analysis, Timing { step: each(0s, 19_999us) }) fails :short_step
-  expect cut(analysis, Timing { from: each(701ms, 1200ms, 100_000_000h) }) fails :no_whole_step(_)
-  expect cut(analysis, Timing { from: 1s, to: 100ms }) fails :no_whole_step(_)
-  expect cut(analysis, Timing { step: each(1201ms, 100_000_000h) }) fails :no_whole_step(_)
+  times = silence()
+  expect cut(times, Timing { to: 1200ms, step: 20ms }).size == 60
+  expect cut(times, Timing { to: each(1_200_125us, 100_000_000h) }) fails :past_end(_)
+  expect cut(times, Timing { step: each(0s, 19_999us) }) fails :short_step
+  expect cut(times, Timing { from: each(701ms, 1200ms, 100_000_000h) }) fails :no_whole_step(_)
+  expect cut(times, Timing { from: 1s, to: 100ms }) fails :no_whole_step(_)
+  expect cut(times, Timing { step: each(1201ms, 100_000_000h) }) fails :no_whole_step(_)
 }
 
 type Micros = Int where 0 <= it <= 2000
@@ -45,18 +45,16 @@ test "a step is heard where a chord at its middle is, and that frame lies in it"
 ) {
   rate = each(44_100, 96_000)
   recording = Recording { rate, channels: [List.filled(rate / 200, F32(0.0))] }
-  analysis = analyze(recording, Settings { window: 500us, hop: 1us * hop / 2 + 12us })
+  times = analyze(recording, Settings { window: 500us, hop: 1us * hop / 2 + 12us }).times
   length = 1us * (hop + 24 + extra)
-  for step in cut(analysis, Timing { from: 1us * from, step: length }) {
-    if length.micros() % 2 == 0 {
-      expect step.frame == analysis.frame_at(step.start + length / 2)
-    }
+  for step in cut(times, Timing { from: 1us * from, step: length }) {
+    if length.micros() % 2 == 0 { expect step.frame == times.frame_at(step.start + length / 2) }
 
     expect step.first_frame <= step.frame < step.end_frame
     (start, end) = (step.start.float_seconds(), (step.start + length).float_seconds())
-    for frame in 0..analysis.frames.size {
+    for frame in 0..times.frame_count {
       expect (step.first_frame <= frame < step.end_frame)
-        == (start <= analysis.seconds_at(frame) < end)
+        == (start <= times.seconds_at(frame) < end)
     }
   }
 }
@@ -64,8 +62,8 @@ test "a step is heard where a chord at its middle is, and that frame lies in it"
 // Half of this step is 10.5 us. A sample is 10.4 us, so rounding that down would leave the step.
 test "the shortest steps are heard in their own frames" {
   recording = Recording { rate: 96_000, channels: [List.filled(960, F32(0.0))] }
-  analysis = analyze(recording, Settings { window: 500us, hop: 11us })
-  for step in cut(analysis, Timing { step: 21us }) {
+  times = analyze(recording, Settings { window: 500us, hop: 11us }).times
+  for step in cut(times, Timing { step: 21us }) {
     expect step.first_frame <= step.frame < step.end_frame
   }
 }
