@@ -1,12 +1,14 @@
 // Turns a recording into its partials, ranked by energy.
 import math
 import ./frame_times { FrameTimes, fits_in, samples_in, whole_samples }
+import ./partial {
+  Partial, Point, has_no_gap_beyond, has_one_peak_per_frame, has_real_peaks, peak_at,
+  shares_no_peak,
+}
 import ./ranking
 import ./settings { Settings }
 import ./spectrum { Frame, Framing, Peak }
-import ./tracking {
-  Partial, Point, has_no_gap_beyond, has_one_peak_per_frame, has_real_peaks, shares_no_peak,
-}
+import ./tracking
 import ./wav { Recording, SampleRate }
 
 pub table Problem | message: Str {
@@ -130,7 +132,7 @@ pub fn analyze(recording: Recording, settings: Settings) -> Analysis {
   }
 }
 
-pub fn Analysis.peak_at(self, point: Point) -> Peak { tracking.peak_at(@frames, point) }
+pub fn Analysis.peak_at(self, point: Point) -> Peak { peak_at(@frames, point) }
 
 // Says that each partial is listed under every frame in which it has a peak.
 pub spec fn Analysis.is_indexed_by(self, by_frame: [List<Size>]) -> Bool {

@@ -222,8 +222,8 @@ test "a tone is one partial through a deep beat" (pitch: u8, speed: u8, depth: u
 
 // This is the limit in README.md: six frames in a row have no peak within 50 cents and 10 Hz of the
 // partial's steady pitch. That's its pitch as measured, which may be 0.03 Hz from the true one.
-fn Analysis.hides(self, partial: Int) -> Bool {
-  hz = @peak_at(@partials[partial].first()).hz
+fn Analysis.hides(self, id: Int) -> Bool {
+  hz = @peak_at(@partials[id].first()).hz
   is_seen = @frames.map(frame => frame.peaks.any(peak => {
     (peak.hz - hz).abs() <= 10.0 and (peak.hz / hz).log2().abs() <= 50.0 / 1200.0
   }))

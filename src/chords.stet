@@ -3,22 +3,28 @@ import graph
 import math
 import ./analysis { Analysis }
 import ./instruments { Instrument }
+import ./partial { PartialId, Point }
 import ./pitch { Pitch }
 import ./settings { Length }
-import ./tracking { Point }
 
-// `partial` is a position in the analysis's partials, and `point` is its peak in the chord's frame.
+// `point` is the partial's peak in the chord's frame.
 // If only one player may have the note, `bound_to` is that player's position in the ensemble.
 // In a passage, `age` is how many steps the note has lasted, including this one.
-pub data Note { pitch: Pitch, partial: Size, point: Point, bound_to: Size? = none, age: Int = 1 }
+pub data Note {
+  pitch: Pitch,
+  partial_id: PartialId,
+  point: Point,
+  bound_to: Size? = none,
+  age: Int = 1,
+}
 
 // `parts` has an item for each instrument, in the ensemble's order, which is none if it rests.
 pub data Chord { frame: Size, parts: List<Note?> }
 
 // Says that the note comes from a peak that its partial has in this frame.
 pub spec fn has_peak_in(analysis: Analysis, frame: Int, note: Note) -> Bool {
-  note.partial < analysis.partials.size
-    and analysis.partials[note.partial].points.has(note.point)
+  note.partial_id < analysis.partials.size
+    and analysis.partials[note.partial_id].points.has(note.point)
     and note.point.frame == frame
 }
 
@@ -45,7 +51,7 @@ pub spec fn keeps_bonds(parts: [Note?]) -> Bool {
 pub spec fn doubles_no_partial(parts: [Note?]) -> Bool {
   every i, one in parts {
     every j, other in parts {
-      if i != j and one is some(a) and other is some(b) { a.partial != b.partial }
+      if i != j and one is some(a) and other is some(b) { a.partial_id != b.partial_id }
     }
   }
 }
@@ -100,11 +106,11 @@ spec fn is_drawn_from(parts: [Note?], notes: [Note]) -> Bool {
 }
 
 // Returns none if the partial has no peak in this frame.
-pub fn note_in(analysis: Analysis, partial: Size, frame: Size) -> Note? {
-  points = analysis.partials[partial].points
+pub fn note_in(analysis: Analysis, partial_id: PartialId, frame: Size) -> Note? {
+  points = analysis.partials[partial_id].points
   point = try points.get(points.partition_point(point => point.frame < frame))
   if point.frame != frame { return none }
-  Note { pitch: pitch.nearest(analysis.peak_at(point).hz), partial, point }
+  Note { pitch: pitch.nearest(analysis.peak_at(point).hz), partial_id, point }
 }
 
 // Returns a note for each partial that has a peak in this frame, the loudest first.
@@ -120,7 +126,7 @@ fn sounding_notes(analysis: Analysis, by_frame: [List<Size>], frame: Size) -> Li
   }
 
   var notes = List<Note>()
-  for at, partial in by_frame[frame] {
+  for at, id in by_frame[frame] {
     invariant every seen in by_frame[frame][..at] {
       seen < analysis.partials.size and every point in analysis.partials[seen].points {
         if point.frame == frame {
@@ -129,7 +135,7 @@ fn sounding_notes(analysis: Analysis, by_frame: [List<Size>], frame: Size) -> Li
       }
     }
 
-    if note_in(analysis, partial, frame) is some(note) { notes.push(note) }
+    if note_in(analysis, id, frame) is some(note) { notes.push(note) }
   }
 
   notes.sort_by(note => -analysis.peak_at(note.point).power)

@@ -83,7 +83,7 @@ test "a chord has the note of a melody that sounds at that moment" (hop: HopMicr
 type Pitches = List<Low> where it.size <= 6
 
 // Each note is quieter than the one before, by enough that no two chords tie.
-fn power_of(note: Note) -> Int { 1 << (6 - note.partial) }
+fn power_of(note: Note) -> Int { 1 << (6 - note.partial_id) }
 
 // Tries every way of giving each instrument a rest, or a note in its range on a pitch of its own.
 fn most_power(notes: [Note], ensemble: [Instrument]) -> Int {
@@ -101,7 +101,7 @@ fn most_power(notes: [Note], ensemble: [Instrument]) -> Int {
 
 fn notes_of(pitches: [Pitch]) -> List<Note> {
   List.filled_by(pitches.size, at => {
-    Note { pitch: pitches[at], partial: at, point: Point { frame: 0, peak: at } }
+    Note { pitch: pitches[at], partial_id: at, point: Point { frame: 0, peak: at } }
   })
 }
 
@@ -159,7 +159,7 @@ test "a viola stays below a violin, whichever is listed first and whichever note
 test "the ends of the widest range can be played, and nothing beyond" {
   widest = instruments.parse_ensemble("all=Cb0:B#+9")[0]
   candidates = [widest.lowest, widest.highest, widest.highest + 1].map(at => {
-    Note { pitch: at, partial: 0, point: Point { frame: 0, peak: 0 } }
+    Note { pitch: at, partial_id: 0, point: Point { frame: 0, peak: 0 } }
   })
 
   expect orchestrate(candidates, List.filled(3, widest)).count(part => part is not none) == 2
@@ -209,7 +209,7 @@ test "a chord never captures more than there is" (seed: Int) {
 fn bound(note: Note, player: Size) -> Note { Note { ..note, bound_to: player } }
 
 fn partials_played(candidates: [Note], ensemble: Str) -> List<Size?> {
-  orchestrate(candidates, instruments.parse_ensemble(ensemble)).map(part => part?.partial)
+  orchestrate(candidates, instruments.parse_ensemble(ensemble)).map(part => part?.partial_id)
 }
 
 test "a bound note goes to its own player or to nobody" {

@@ -1,8 +1,8 @@
 // Measures how loud a note is in a step, and names that as a dynamic.
 import math
 import ./analysis { Analysis }
+import ./partial { Partial }
 import ./steps { Step }
-import ./tracking { Partial }
 
 pub type Dynamic = ff | f | mf | mp | p | pp | ppp
 

@@ -1,30 +1,31 @@
 // Keeps long-silent partials in order of frequency. A long gap and a small glide can leave millions
 // of them waiting, which is too many to try in every frame.
 import sorted { SortedSet }
+import ./partial { PartialId }
 import ./spectrum { Peak }
 
-// Each entry is a partial's last frequency and its position. The bits of floats that aren't
+// Each entry is a partial's last frequency and its id. The bits of floats that aren't
 // negative sort as the floats do.
-pub type Faded { entries: SortedSet<(u64, Size)> }
+pub type Faded { entries: SortedSet<(u64, PartialId)> }
 
 pub fn Faded.new() -> Faded { Faded { entries: SortedSet.new() } }
 
-pub fn Faded.add(edit self, hz: F64, partial: Size) { _ = @entries.add((hz.bits(), partial)) }
+pub fn Faded.add(edit self, hz: F64, id: PartialId) { _ = @entries.add((hz.bits(), id)) }
 
-pub fn Faded.remove(edit self, hz: F64, partial: Size) { _ = @entries.remove((hz.bits(), partial)) }
+pub fn Faded.remove(edit self, hz: F64, id: PartialId) { _ = @entries.remove((hz.bits(), id)) }
 
 // Returns the partials that are within the glide of a peak, and aren't beyond its neighbors. The
 // range is a hair too wide, so that rounding can't leave one out.
-pub fn Faded.near(self, peaks: [Peak], peak: Size, max_glide: F64) -> List<Size> {
+pub fn Faded.near(self, peaks: [Peak], peak: Size, max_glide: F64) -> List<PartialId> {
   ratio = 2.0.pow(max_glide / 1200.0) * (1.0 + 1e-9)
   var low = peaks[peak].hz / ratio, high = peaks[peak].hz * ratio
   if peaks.get(peak - 1) is some(below) { low = max(low, below.hz) }
   if peaks.get(peak + 1) is some(above) { high = min(high, above.hz) }
 
-  var found = List<Size>()
-  for (bits, partial) in @entries.iter().at_least((low.bits(), 0)) {
+  var found = List<PartialId>()
+  for (bits, id) in @entries.iter().at_least((low.bits(), 0)) {
     if bits > high.bits() { break }
-    found.push(partial)
+    found.push(id)
   }
 
   found

@@ -20,7 +20,7 @@ pub spec fn is_in_tune(analysis: Analysis, frame: Int, note: Note) -> Bool {
 pub spec fn keeps_players(before: [Note?], after: [Note?]) -> Bool {
   every i, one in before {
     every j, other in after {
-      if one is some(a) and other is some(b) and a.partial == b.partial { i == j }
+      if one is some(a) and other is some(b) and a.partial_id == b.partial_id { i == j }
     }
   }
 }
@@ -28,17 +28,18 @@ pub spec fn keeps_players(before: [Note?], after: [Note?]) -> Bool {
 // Says that the note's partial has a peak in this frame, within 50 cents of the written pitch.
 pub spec fn still_rings(analysis: Analysis, frame: Int, note: Note) -> Bool {
   opaque
-  note.partial < analysis.partials.size and any point in analysis.partials[note.partial].points {
-    point.frame == frame
-      and pitch.is_within_50_cents(analysis.frames[frame].peaks[point.peak].hz, note.pitch)
-  }
+  note.partial_id < analysis.partials.size
+    and any point in analysis.partials[note.partial_id].points {
+      point.frame == frame
+        and pitch.is_within_50_cents(analysis.frames[frame].peaks[point.peak].hz, note.pitch)
+    }
 }
 
 // Says that the player has this note's partial, at its pitch.
 pub spec fn plays(parts: [Note?], player: Int, note: Note) -> Bool {
   0 <= player < parts.size
     and parts[player] is some(own)
-    and own.partial == note.partial
+    and own.partial_id == note.partial_id
     and own.pitch == note.pitch
 }
 
@@ -64,7 +65,7 @@ pub spec fn holds_young(analysis: Analysis, before: [Note?], after: Chord, min_s
 // written pitch while that's near enough. At that pitch it's the same note, a step older.
 fn carry_over(analysis: Analysis, note: Note, before: [Note?]) -> Note {
   for player, part in before {
-    if part is some(written) and written.partial == note.partial {
+    if part is some(written) and written.partial_id == note.partial_id {
       is_near = pitch.is_within_50_cents(analysis.peak_at(note.point).hz, written.pitch)
       wanted = if is_near { written.pitch } else { note.pitch }
       age = if wanted == written.pitch { written.age + 1 } else { 1 }
@@ -82,10 +83,10 @@ fn cuts_short(analysis: Analysis, before: [Note?], chord: Chord, min_steps: Int)
   for player, part in before {
     written = part else continue
     if written.age >= min_steps { continue }
-    now = chords.note_in(analysis, written.partial, chord.frame) else continue
+    now = chords.note_in(analysis, written.partial_id, chord.frame) else continue
     if not pitch.is_within_50_cents(analysis.peak_at(now.point).hz, written.pitch) { continue }
     next = chord.parts[player] else return true
-    if next.partial != written.partial or next.pitch != written.pitch { return true }
+    if next.partial_id != written.partial_id or next.pitch != written.pitch { return true }
   }
 
   false
@@ -113,7 +114,9 @@ pub fn chord_after(
   claim if doubles_no_partial(before) {
     every part in result.parts {
       every earlier in before {
-        if part is some(note) and earlier is some(written) and written.partial == note.partial {
+        if part is some(note)
+            and earlier is some(written)
+            and written.partial_id == note.partial_id {
           hz = analysis.frames[frame].peaks[note.point.peak].hz
           note.pitch
             == if pitch.is_within_50_cents(hz, written.pitch) {
@@ -130,8 +133,8 @@ pub fn chord_after(
   claim holds_young(analysis, before, result, min_steps)
 
   gain = 10.0.pow(hold / 10.0)
-  var candidates = sounding.map(partial => {
-    note = chords.note_in(analysis, partial, frame) else panic("these partials are sounding")
+  var candidates = sounding.map(id => {
+    note = chords.note_in(analysis, id, frame) else panic("these partials are sounding")
     carry_over(analysis, note, before)
   })
 

@@ -1,9 +1,9 @@
 import ./analysis { analyze }
 import ./ensembles { Ranges, ensemble_of, high_in_noise }
+import ./partial { PartialId, Point }
 import ./pitch { Pitch }
 import ./settings { Settings }
 import ./sounds { noise, sine, sound }
-import ./tracking { Point }
 
 // Each tone is a frequency and an amplitude. Give the loudest first, so that their positions are
 // those of their partials.
@@ -12,8 +12,8 @@ fn steady(tones: [(F64, F64)]) -> Analysis {
   analyze(recording, Settings {})
 }
 
-fn had(name: Str, partial: Size, age: Int = 1) -> Note? {
-  Note { pitch: try pitch.parse(name), partial, point: Point { frame: 0, peak: 0 }, age }
+fn had(name: Str, partial_id: PartialId, age: Int = 1) -> Note? {
+  Note { pitch: try pitch.parse(name), partial_id, point: Point { frame: 0, peak: 0 }, age }
 }
 
 // Gives each player's note and its partial, or a dash.
@@ -28,7 +28,7 @@ fn played(
   players = instruments.parse_ensemble(ensemble)
   chord = chord_after(analysis, before, 5, sounding, players, hold, min_steps)
   chord.parts
-    .map(part => part.map(note => "{pitch.name(note.pitch)}/{note.partial}") else "-")
+    .map(part => part.map(note => "{pitch.name(note.pitch)}/{note.partial_id}") else "-")
     .join(" ")
 }
 
@@ -97,7 +97,7 @@ test "cuts_short notices a young note that's dropped while it still rings" {
 }
 
 // The rest of this file is a plain model, written from the rules and not from the code.
-type Wish { partial: Int, pitch: Pitch, weight: F64, player: Int?, is_owed: Bool = false }
+type Wish { partial_id: Int, pitch: Pitch, weight: F64, player: Int?, is_owed: Bool = false }
 
 fn Wish.beats(self, other: Wish) -> Bool {
   @pitch == other.pitch and not other.is_owed and (@is_owed or @weight > other.weight)
@@ -108,9 +108,15 @@ fn wishes(analysis: Analysis, before: [Note?], owed: [Int], frame: Int, hold: F6
   var all = List<Wish>()
   for at, partial in analysis.partials {
     peak = analysis.peak_at(partial.points.first_where(point => point.frame == frame) else continue)
-    var wish = Wish { partial: at, pitch: pitch.nearest(peak.hz), weight: peak.power, player: none }
+    var wish = Wish {
+      partial_id: at,
+      pitch: pitch.nearest(peak.hz),
+      weight: peak.power,
+      player: none,
+    }
+
     for player, part in before {
-      if part is some(note) and note.partial == at {
+      if part is some(note) and note.partial_id == at {
         wish.player = player
         wish.weight *= 10.0.pow(hold / 10.0)
         written_hz = 440.0 * 2.0.pow(F64(note.pitch - 138) / 24.0)
@@ -139,7 +145,7 @@ fn best(left: [Wish], ensemble: [Instrument], player: Int) -> (F64, Int) {
   var (most, least) = best(left, ensemble, player + 1)
   for wish in left {
     if not instrument.can_play(wish.pitch) or (wish.player else player) != player { continue }
-    others = best(left.filter(other => other.partial != wish.partial), ensemble, player + 1)
+    others = best(left.filter(other => other.partial_id != wish.partial_id), ensemble, player + 1)
     (weight, distance) = (others.0 + wish.weight, others.1 + off_middle(instrument, wish.pitch))
     if weight > most + 1e-12 or (weight > most - 1e-12 and distance < least) {
       (most, least) = (weight, distance)
@@ -166,11 +172,13 @@ test "each step of noise is the model's best, and is voiced as well" (seed: Int,
     var weight = 0.0, distance = 0
     for player, part in chord.parts {
       note = part else continue
-      wish = wanted.first_where(one => one.partial == note.partial) else panic("it lost its pitch")
+      wish =
+        wanted.first_where(one => one.partial_id == note.partial_id) else panic("it lost its pitch")
       expect note.pitch == wish.pitch and (wish.player else player) == player
       weight += wish.weight
       distance += off_middle(ensemble[player], note.pitch)
-      is_held = before.any(last => last?.partial == note.partial and last?.pitch == note.pitch)
+      is_held =
+        before.any(last => last?.partial_id == note.partial_id and last?.pitch == note.pitch)
       owed[player] = if is_held { owed[player] - 1 } else { min_steps - 1 }
     }
 

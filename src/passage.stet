@@ -123,11 +123,11 @@ fn choose_chords(
 // A partial only keeps its pitch from one step to the next while it's within 50 cents, since
 // otherwise another pitch is nearer.
 fn continues(note: Note, before: Note?) -> Bool {
-  before is some(earlier) and earlier.partial == note.partial and earlier.pitch == note.pitch
+  before is some(earlier) and earlier.partial_id == note.partial_id and earlier.pitch == note.pitch
 }
 
 fn level_of(analysis: Analysis, note: Note, step: Step) -> F64 {
-  dynamics.level(analysis, analysis.partials[note.partial], step)
+  dynamics.level(analysis, analysis.partials[note.partial_id], step)
 }
 
 fn highest_level(analysis: Analysis, timeline: [Step], played: [Chord]) -> F64 {
@@ -164,7 +164,7 @@ pub fn arrange(
           written.is_held
             == (at > 0
               and result[at - 1].chord.parts[player] is some(earlier)
-              and part?.partial == earlier.partial
+              and part?.partial_id == earlier.partial_id
               and written.pitch == earlier.pitch)
         }
     }

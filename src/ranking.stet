@@ -1,10 +1,10 @@
 // Decides which partials are kept, and in what order.
 import math
+import ./partial { Partial, peak_at, shares_no_peak }
 import ./spectrum { Frame }
-import ./tracking { Partial, shares_no_peak }
 
 pub fn energy(frames: [Frame], partial: Partial) -> F64 {
-  math.sum_of(partial.points, point => tracking.peak_at(frames, point).energy)
+  math.sum_of(partial.points, point => peak_at(frames, point).energy)
 }
 
 // `min_length` is in samples, and each peak stands for one hop of sound.

@@ -1,5 +1,5 @@
+import ./partial { Point }
 import ./spectrum { Peak }
-import ./tracking { Point }
 
 test "partials of equal energy are ranked by birth" {
   frames: List<Frame> = [1.0, 2.0, 1.0, 2.0].map(energy => {

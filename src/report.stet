@@ -3,9 +3,9 @@ import unicode
 import ./analysis { Analysis }
 import ./chords { Chord }
 import ./instruments { Instrument }
+import ./partial { Partial }
 import ./passage { Row, Written }
 import ./pitch
-import ./tracking { Partial }
 
 fn percent(share: F64) -> Text { "{(100.0 * share).to_fixed(1)}%" }
 
@@ -97,7 +97,7 @@ pub fn chord(analysis: Analysis, played: Chord, ensemble: [Instrument]) -> Text 
       peak.hz.to_fixed(2),
       decibels(peak.power),
       percent(note.share_of(analysis)),
-      "{note.partial + 1}",
+      "{note.partial_id + 1}",
     ])
   }
 
