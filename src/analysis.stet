@@ -1,5 +1,6 @@
 // Turns a recording into its partials, ranked by energy.
 import math
+import ./contest { Limits }
 import ./frame_times { FrameTimes, fits_in, samples_in, whole_samples }
 import ./partial {
   Partial, Point, has_no_gap_beyond, has_one_peak_per_frame, has_real_peaks, peak_at,
@@ -53,10 +54,10 @@ fn choose_framing(recording: Recording, settings: Settings) -> Framing {
 
 // A peak within one cycle a frame of a partial's home can't be another tone that sounded beside it,
 // since a frame can't tell such close tones apart.
-fn limits_of(framing: Framing, rate: SampleRate, max_gap: Size, max_glide: F64) -> tracking.Limits {
+fn limits_of(framing: Framing, rate: SampleRate, max_gap: Size, max_glide: F64) -> Limits {
   claim result.max_gap == max_gap and identical(result.max_glide, max_glide)
 
-  tracking.Limits {
+  Limits {
     max_gap,
     max_glide,
     window_frames: framing.window.ceil_div(framing.hop),

@@ -1,5 +1,6 @@
-// Keeps long-silent partials in order of frequency. A long gap and a small glide can leave millions
-// of them waiting, which is too many to try in every frame.
+// Keeps faded partials, those that have been silent for over a window, in order of frequency. A
+// long gap and a small glide can leave millions of them waiting, which is too many to try in every
+// frame.
 import sorted { SortedSet }
 import ./partial { PartialId }
 import ./spectrum { Peak }
@@ -9,6 +10,8 @@ import ./spectrum { Peak }
 pub type Faded { entries: SortedSet<(u64, PartialId)> }
 
 pub fn Faded.new() -> Faded { Faded { entries: SortedSet.new() } }
+
+pub fn Faded.is_empty(self) -> Bool { @entries.is_empty() }
 
 pub fn Faded.add(edit self, hz: F64, id: PartialId) { _ = @entries.add((hz.bits(), id)) }
 

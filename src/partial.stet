@@ -30,8 +30,8 @@ pub fn Partial.home_at(self, frame: Size, window_frames: Size) -> Point? {
   if frame - home.frame <= 2 * window_frames { home } else { none }
 }
 
-// A partial that's been silent for this long has no home, and gets a peak only if no partial that's
-// been heard since wants it.
+// A partial has faded once it has been silent for over a window. It then has no home, and gets a
+// peak only if no partial that's been heard since wants it.
 pub fn Partial.has_faded_by(self, frame: Size, window_frames: Size) -> Bool {
   @silence_before(frame) > window_frames
 }

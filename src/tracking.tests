@@ -1,4 +1,5 @@
 import random
+import ./partial { peak_at }
 import ./spectrum { Peak }
 
 fn frames_of(frequencies: [List<F64>]) -> List<Frame> {
