@@ -135,26 +135,6 @@ pub fn analyze(recording: Recording, settings: Settings) -> Analysis {
 
 pub fn Analysis.peak_at(self, point: Point) -> Peak { peak_at(@frames, point) }
 
-// Says that each partial is listed under every frame in which it has a peak.
-pub spec fn Analysis.is_indexed_by(self, by_frame: [List<Size>]) -> Bool {
-  by_frame.size == @frames.size and every at, partial in @partials {
-    every point in partial.points { by_frame[point.frame].has(at) }
-  }
-}
-
-// Returns, for each frame, the positions of the partials that have a peak in it. Searching all the
-// partials for each chord would take quadratic time on a long, noisy recording.
-pub fn Analysis.partials_by_frame(self) -> List<List<Size>> {
-  claim @is_indexed_by(result)
-
-  var sounding = List.filled(@frames.size, List<Size>())
-  for at, partial in @partials {
-    for point in partial.points { sounding[point.frame].push(at) }
-  }
-
-  sounding
-}
-
 pub fn Analysis.energy_of(self, partial: Partial) -> F64 { ranking.energy(@frames, partial) }
 
 // Returns the partial's mean frequency, in which its loud peaks count for the most.

@@ -3,36 +3,13 @@ import graph
 import math
 import ./analysis { Analysis }
 import ./instruments { Instrument }
-import ./partial { PartialId, Point }
+import ./partial { Point }
 import ./pitch { Pitch }
 import ./settings { Length }
-
-// `point` is the partial's peak in the chord's frame.
-// If only one player may have the note, `bound_to` is that player's position in the ensemble.
-// In a passage, `age` is how many steps the note has lasted, including this one.
-pub data Note {
-  pitch: Pitch,
-  partial_id: PartialId,
-  point: Point,
-  bound_to: Size? = none,
-  age: Int = 1,
-}
+import ./sounding { IndexedAnalysis, Note, is_sounding }
 
 // `parts` has an item for each instrument, in the ensemble's order, which is none if it rests.
 pub data Chord { frame: Size, parts: List<Note?> }
-
-// Says that the note comes from a peak that its partial has in this frame.
-pub spec fn has_peak_in(analysis: Analysis, frame: Int, note: Note) -> Bool {
-  note.partial_id < analysis.partials.size
-    and analysis.partials[note.partial_id].points.has(note.point)
-    and note.point.frame == frame
-}
-
-// Says that the note is the nearest pitch to a peak that its partial has in this frame.
-pub spec fn is_sounding(analysis: Analysis, frame: Int, note: Note) -> Bool {
-  has_peak_in(analysis, frame, note)
-    and note.pitch == pitch.nearest(analysis.frames[frame].peaks[note.point.peak].hz)
-}
 
 // Says that each instrument has either a rest or one note, which is within its range.
 pub spec fn is_playable(parts: [Note?], ensemble: [Instrument]) -> Bool {
@@ -105,54 +82,17 @@ spec fn is_drawn_from(parts: [Note?], notes: [Note]) -> Bool {
   }
 }
 
-// Returns none if the partial has no peak in this frame.
-pub fn note_in(analysis: Analysis, partial_id: PartialId, frame: Size) -> Note? {
-  points = analysis.partials[partial_id].points
-  point = try points.get(points.partition_point(point => point.frame < frame))
-  if point.frame != frame { return none }
-  Note { pitch: pitch.nearest(analysis.peak_at(point).hz), partial_id, point }
-}
-
-// Returns a note for each partial that has a peak in this frame, the loudest first.
-fn sounding_notes(analysis: Analysis, by_frame: [List<Size>], frame: Size) -> List<Note> {
-  proved require analysis.is_indexed_by(by_frame)
-  claim every note in result { is_sounding(analysis, frame, note) }
-  claim every partial in analysis.partials {
-    every point in partial.points {
-      if point.frame == frame {
-        any note in result { note.point == point }
-      }
-    }
-  }
-
-  var notes = List<Note>()
-  for at, id in by_frame[frame] {
-    invariant every seen in by_frame[frame][..at] {
-      seen < analysis.partials.size and every point in analysis.partials[seen].points {
-        if point.frame == frame {
-          any note in notes { note.point == point }
-        }
-      }
-    }
-
-    if note_in(analysis, id, frame) is some(note) { notes.push(note) }
-  }
-
-  notes.sort_by(note => -analysis.peak_at(note.point).power)
-  notes
-}
-
 // This is more than a whole chord's strain. A range is within 250 quarter tones, so a chord has at
 // most that many notes, each of which costs under 250 * 250.
 const forbidden: u32 = 1 << 30
 
-fn Note.can_go_to(self, player: Size, ensemble: [Instrument]) -> Bool {
-  ensemble[player].can_play(@pitch) and (@bound_to is none or @bound_to == player)
+fn can_go_to(note: Note, player: Size, ensemble: [Instrument]) -> Bool {
+  ensemble[player].can_play(note.pitch) and (note.bound_to is none or note.bound_to == player)
 }
 
 // Grows toward the ends of the range. Squaring it keeps the parts from crossing without need.
 fn strain(note: Note, player: Size, ensemble: [Instrument]) -> u32 {
-  if not note.can_go_to(player, ensemble) { return forbidden }
+  if not can_go_to(note, player, ensemble) { return forbidden }
   u32((2 * note.pitch - ensemble[player].lowest - ensemble[player].highest).pow(2))
 }
 
@@ -173,7 +113,7 @@ fn voice(notes: [Note], ensemble: [Instrument]) -> List<Note?>? {
   var parts = List<Note?>()
   for at, choice in graph.min_cost_assignment(ensemble.size, notes.size, costs) {
     part = choice.map(column => notes[Int(column)])
-    if part is some(note) and not note.can_go_to(at, ensemble) { return none }
+    if part is some(note) and not can_go_to(note, at, ensemble) { return none }
     if part is not none and parts.has(part) { panic("an assignment uses each note only once") }
     parts.push(part)
   }
@@ -232,14 +172,10 @@ fn passes_over(analysis: Analysis, parts: [Note?], ensemble: [Instrument], wante
   has_room
 }
 
-// Returns none if the recording has ended by then. `by_frame` is `analysis.partials_by_frame()`.
-pub fn chord_at(
-  analysis: Analysis,
-  by_frame: [List<Size>],
-  moment: Length,
-  ensemble: [Instrument],
-) -> Chord? {
-  proved require analysis.is_indexed_by(by_frame)
+// Returns none if the recording has ended by then.
+pub fn chord_at(indexed: IndexedAnalysis, moment: Length, ensemble: [Instrument]) -> Chord? {
+  spec analysis = indexed.analysis
+
   claim (result is none) == analysis.times.has_ended_by(moment)
   claim if result is some(chord) { analysis.times.is_nearest_frame(chord.frame, moment) }
   claim if result is some(chord) { is_playable(chord.parts, ensemble) }
@@ -265,21 +201,17 @@ pub fn chord_at(
     }
   }
 
-  frame = try analysis.times.frame_at(moment)
-  candidates = sounding_notes(analysis, by_frame, frame)
+  frame = try indexed.analysis.times.frame_at(moment)
+  var candidates = indexed.sounding_notes(frame)
+  candidates.sort_by(note => -indexed.analysis.peak_at(note.point).power)
   parts = orchestrate(candidates, ensemble)
 
   // The assignment library claims nothing about its choices, so the last claim rests on this check.
-  if candidates.any(note => passes_over(analysis, parts, ensemble, note)) {
+  if candidates.any(note => passes_over(indexed.analysis, parts, ensemble, note)) {
     panic("the chord with the most power passes over no partial")
   }
 
   Chord { frame, parts }
-}
-
-// Returns the share of its frame's power that's in the note's partial.
-pub fn Note.share_of(self, analysis: Analysis) -> F64 {
-  analysis.peak_at(@point).power / analysis.frames[@point.frame].power
 }
 
 pub fn Chord.notes(self) -> List<Note> { @parts.filter_map(part => part) }

@@ -4,10 +4,14 @@ import ./settings { Settings }
 import ./sounds { noise, sine, sound }
 import ./spectrum { Peak }
 
+fn chord_in(analysis: Analysis, moment: Length, ensemble: [Instrument]) -> Chord? {
+  chord_at(IndexedAnalysis(analysis), moment, ensemble)
+}
+
 // Gives each instrument's note or a dash, and then the captured share in percent.
 fn played(analysis: Analysis, moment: Length, ensemble: Str) -> Text {
   players = instruments.parse_ensemble(ensemble)
-  chord = chord_at(analysis, analysis.partials_by_frame(), moment, players) else return "ended"
+  chord = chord_in(analysis, moment, players) else return "ended"
   names = chord.parts.map(part => part.map(note => pitch.name(note.pitch)) else "-")
   "{names.join(" ")} {(100.0 * chord.share_of(analysis)).round()}"
 }
@@ -52,8 +56,7 @@ test "a partial gives no note before its birth, during a gap or after its end" {
 
 test "passes_over notices a needless rest, and a quieter note in place of a louder" {
   analysis = triad()
-  by_frame = analysis.partials_by_frame()
-  [a4, a2, _] = sounding_notes(analysis, by_frame, 10) else panic("a triad has three notes")
+  [a4, a2, _] = IndexedAnalysis(analysis).sounding_notes(10) else panic("a triad has three notes")
   ensemble = instruments.parse_ensemble("cello,tuba")
   expect passes_over(analysis, [none, none], ensemble, a4)
   expect passes_over(analysis, [a2, none], ensemble, a4)
@@ -183,8 +186,7 @@ fn most_peak_power(peaks: [Peak], ensemble: [Instrument]) -> F64 {
 test "the chords of noise capture as much as any could" (seed: Int, ranges: Ranges) {
   analysis = analyze(noise(40ms, seed), Settings { window: 40ms, hop: 10ms, min_length: 0s })
   ensemble = ensemble_of(ranges, high_in_noise)
-  by_frame = analysis.partials_by_frame()
-  chord = chord_at(analysis, by_frame, 10ms, ensemble) else panic("this moment is in the recording")
+  chord = chord_in(analysis, 10ms, ensemble) else panic("this moment is in the recording")
   frame = analysis.frames[1]
   expect chord.share_of(analysis)
     .is_near(most_peak_power(frame.peaks, ensemble) / frame.power, 1e-12)
@@ -198,10 +200,8 @@ test "a note is played even if that pushes the others to the ends of the widest 
 test "a chord never captures more than there is" (seed: Int) {
   analysis = analyze(noise(8ms, seed), Settings { window: 8ms, hop: 4ms, min_length: 0s })
   ensemble = List.filled(12, Instrument { name: "x", lowest: 24, highest: 263 })
-  by_frame = analysis.partials_by_frame()
   for frame in 0..analysis.frames.size {
-    chord =
-      chord_at(analysis, by_frame, 4ms * frame, ensemble) else panic("each frame is at a moment")
+    chord = chord_in(analysis, 4ms * frame, ensemble) else panic("each frame is at a moment")
     expect 0.0 < chord.share_of(analysis) <= 1.0 + 1e-12
   }
 }

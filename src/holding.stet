@@ -1,8 +1,9 @@
 // Chooses each step's chord so that a ringing partial stays with its player and keeps its pitch.
 import ./analysis { Analysis }
-import ./chords { Chord, Note, doubles_no_partial, doubles_no_pitch, has_peak_in, is_playable }
+import ./chords { Chord, doubles_no_partial, doubles_no_pitch, is_playable }
 import ./instruments { Instrument }
 import ./pitch
+import ./sounding { IndexedAnalysis, Note, has_peak_in }
 
 // How many decibels louder a partial counts as if it was played in the step before.
 pub type Hold = F64 where it >= 0.0, "can't be negative"
@@ -83,7 +84,7 @@ fn cuts_short(analysis: Analysis, before: [Note?], chord: Chord, min_steps: Int)
   for player, part in before {
     written = part else continue
     if written.age >= min_steps { continue }
-    now = chords.note_in(analysis, written.partial_id, chord.frame) else continue
+    now = sounding.note_in(analysis, written.partial_id, chord.frame) else continue
     if not pitch.is_within_50_cents(analysis.peak_at(now.point).hz, written.pitch) { continue }
     next = chord.parts[player] else return true
     if next.partial_id != written.partial_id or next.pitch != written.pitch { return true }
@@ -93,16 +94,16 @@ fn cuts_short(analysis: Analysis, before: [Note?], chord: Chord, min_steps: Int)
 }
 
 // `before` is what each player had in the step before, and is empty for the first step.
-// `sounding` is the partials that have a peak in the frame.
 pub fn chord_after(
-  analysis: Analysis,
+  indexed: IndexedAnalysis,
   before: [Note?],
   frame: Size,
-  sounding: [Size],
   ensemble: [Instrument],
   hold: Hold,
   min_steps: Int,
 ) -> Chord {
+  spec analysis = indexed.analysis
+
   claim result.frame == frame and is_playable(result.parts, ensemble)
   claim doubles_no_partial(result.parts) and doubles_no_pitch(result.parts)
   claim if doubles_no_partial(before) { keeps_players(before, result.parts) }
@@ -133,15 +134,13 @@ pub fn chord_after(
   claim holds_young(analysis, before, result, min_steps)
 
   gain = 10.0.pow(hold / 10.0)
-  var candidates = sounding.map(id => {
-    note = chords.note_in(analysis, id, frame) else panic("these partials are sounding")
-    carry_over(analysis, note, before)
-  })
+  var candidates =
+    indexed.sounding_notes(frame).map(note => carry_over(indexed.analysis, note, before))
 
   // A note that's too young to end comes first, so it gets both its player and its pitch.
   // The power alone still orders the bound notes if a huge gain overflows.
   candidates.sort_by(note => {
-    power = analysis.peak_at(note.point).power
+    power = indexed.analysis.peak_at(note.point).power
     must_go_on = 1 < note.age <= min_steps
     (not must_go_on, if note.bound_to is none { -power } else { -power * gain }, -power)
   })
@@ -149,6 +148,9 @@ pub fn chord_after(
   chord = Chord { frame, parts: chords.orchestrate(candidates, ensemble) }
 
   // The assignment library claims nothing about its choices, so the last claim rests on this check.
-  if cuts_short(analysis, before, chord, min_steps) { panic("young notes can all be held at once") }
+  if cuts_short(indexed.analysis, before, chord, min_steps) {
+    panic("young notes can all be held at once")
+  }
+
   chord
 }

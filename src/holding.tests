@@ -24,9 +24,8 @@ fn played(
   hold: Hold = 6.0,
   min_steps: Int = 1,
 ) -> Text {
-  sounding = analysis.partials_by_frame()[5]
   players = instruments.parse_ensemble(ensemble)
-  chord = chord_after(analysis, before, 5, sounding, players, hold, min_steps)
+  chord = chord_after(IndexedAnalysis(analysis), before, 5, players, hold, min_steps)
   chord.parts
     .map(part => part.map(note => "{pitch.name(note.pitch)}/{note.partial_id}") else "-")
     .join(" ")
@@ -164,11 +163,11 @@ test "each step of noise is the model's best, and is voiced as well" (seed: Int,
   analysis = analyze(noise(100ms, seed), Settings { window: 40ms, min_length: 0s })
   ensemble = ensemble_of(ranges, high_in_noise)
   (hold, min_steps) = (each(0.0, 6.0), each(1, 3))
-  sounding = analysis.partials_by_frame()
+  indexed = IndexedAnalysis(analysis)
   var before = List<Note?>(), owed = List.filled(ensemble.size, 0)
   for frame in 0..analysis.frames.size by 2 {
     wanted = wishes(analysis, before, owed, frame, hold)
-    chord = chord_after(analysis, before, frame, sounding[frame], ensemble, hold, min_steps)
+    chord = chord_after(indexed, before, frame, ensemble, hold, min_steps)
     var weight = 0.0, distance = 0
     for player, part in chord.parts {
       note = part else continue

@@ -10,6 +10,7 @@ import ./musicxml
 import ./passage
 import ./report
 import ./settings { Length, Settings }
+import ./sounding { IndexedAnalysis }
 import ./steps { Timing }
 import ./wav
 
@@ -77,9 +78,9 @@ fn read_ensemble(list: Str) -> List<Instrument> {
 fn score(file: cli.FileOrDash, scoring: Scoring, settings: Settings) -> Text {
   ensemble = read_ensemble(scoring.ensemble)
   analysis = analyze_file(file, settings)
-  by_frame = analysis.partials_by_frame()
+  indexed = IndexedAnalysis(analysis)
   printed = scoring.moments.map(moment => {
-    chord = chords.chord_at(analysis, by_frame, moment, ensemble) else fail Refusal {
+    chord = chords.chord_at(indexed, moment, ensemble) else fail Refusal {
       message: "--at {moment} is past the recording's end, at {analysis.times.length()}",
     }
 

@@ -1,10 +1,11 @@
 // Scores a run of steps, with held notes and dynamics.
 import ./analysis { Analysis }
-import ./chords { Chord, Note, doubles_no_partial, doubles_no_pitch, is_playable }
+import ./chords { Chord, doubles_no_partial, doubles_no_pitch, is_playable }
 import ./dynamics { Dynamic }
 import ./holding { Hold, counts_ages, holds_young, is_in_tune, keeps_players, plays, still_rings }
 import ./instruments { Instrument }
 import ./pitch { Pitch }
+import ./sounding { IndexedAnalysis, Note }
 import ./steps { Step }
 
 // A note as it's written. It's held if it goes on from the step before, and otherwise it's new.
@@ -101,7 +102,7 @@ fn choose_chords(
     new_note_lasts(analysis, timeline, result, min_steps, player, start, at)
   }
 
-  sounding = analysis.partials_by_frame()
+  indexed = IndexedAnalysis(analysis)
   var chosen = List<Chord>(), before = List<Note?>()
   for at, step in timeline {
     invariant chosen.size == at and doubles_no_partial(before)
@@ -111,8 +112,7 @@ fn choose_chords(
     // Each step only looks one step back, and `new_note_lasts` joins those into a whole note.
     invariant heeds_ages(analysis, timeline, chosen, min_steps)
 
-    frame = step.frame
-    chord = holding.chord_after(analysis, before, frame, sounding[frame], ensemble, hold, min_steps)
+    chord = holding.chord_after(indexed, before, step.frame, ensemble, hold, min_steps)
     before = chord.parts
     chosen.push(chord)
   }
