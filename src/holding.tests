@@ -12,8 +12,13 @@ fn steady(tones: [(F64, F64)]) -> Analysis {
   analyze(recording, Settings {})
 }
 
-fn had(name: Str, partial_id: PartialId, age: Int = 1) -> Note? {
-  Note { pitch: try pitch.parse(name), partial_id, point: Point { frame: 0, peak: 0 }, age }
+fn had(name: Str, partial_id: PartialId) -> Note? {
+  Note { pitch: try pitch.parse(name), partial_id, point: Point { frame: 0, peak: 0 } }
+}
+
+// Makes the step before, in which every note had this age.
+fn aged(parts: [Note?], age: Age = 1) -> AgedChord {
+  AgedChord { chord: Chord { frame: 0, parts }, ages: List.filled(parts.size, age) }
 }
 
 // Gives each player's note and its partial, or a dash.
@@ -23,10 +28,12 @@ fn played(
   ensemble: Str,
   hold: Hold = 6.0,
   min_steps: Int = 1,
+  age: Age = 1,
 ) -> Text {
   players = instruments.parse_ensemble(ensemble)
-  chord = chord_after(IndexedAnalysis(analysis), before, 5, players, hold, min_steps)
-  chord.parts
+  holding = Holding { hold, min_steps }
+  after = chord_after(IndexedAnalysis(analysis), aged(before, age), 5, players, holding)
+  after.chord.parts
     .map(part => part.map(note => "{pitch.name(note.pitch)}/{note.partial_id}") else "-")
     .join(" ")
 }
@@ -68,8 +75,8 @@ test "the hold settles a contest for one pitch, and the loser takes no other" {
 // The tones are 46 dB apart.
 test "a young note keeps its player, however loud another partial is" {
   analysis = steady([(660.0, 0.8), (440.0, 0.004)])
-  expect played(analysis, [had("A4", 1, age: each(1, 2))], "violin", 0.0, min_steps: 3) == "A4/1"
-  expect played(analysis, [had("A4", 1, age: each(3, 4))], "violin", 0.0, min_steps: 3) == "E5/0"
+  expect played(analysis, [had("A4", 1)], "violin", 0.0, min_steps: 3, age: each(1, 2)) == "A4/1"
+  expect played(analysis, [had("A4", 1)], "violin", 0.0, min_steps: 3, age: each(3, 4)) == "E5/0"
 }
 
 // The louder tone was written as G7, and has glided to A7.
@@ -90,9 +97,9 @@ test "the loser of a pitch isn't played, even if the winner can't be" {
 test "cuts_short notices a young note that's dropped while it still rings" {
   analysis = steady([(660.0, 0.4), (440.0, 0.2)])
   chord = Chord { frame: 5, parts: [each(had("E5", 0), had("A4", 0), had("A+4", 1), none)] }
-  expect cuts_short(analysis, [had("A4", 1)], chord, 2)
-  expect not cuts_short(analysis, [had("A4", 1, age: 2)], chord, 2)
-  expect not cuts_short(analysis, [had("G4", 1)], chord, 2)
+  expect cuts_short(analysis, aged([had("A4", 1)]), chord, 2)
+  expect not cuts_short(analysis, aged([had("A4", 1)], age: 2), chord, 2)
+  expect not cuts_short(analysis, aged([had("G4", 1)]), chord, 2)
 }
 
 // The rest of this file is a plain model, written from the rules and not from the code.
@@ -164,25 +171,27 @@ test "each step of noise is the model's best, and is voiced as well" (seed: Int,
   ensemble = ensemble_of(ranges, high_in_noise)
   (hold, min_steps) = (each(0.0, 6.0), each(1, 3))
   indexed = IndexedAnalysis(analysis)
-  var before = List<Note?>(), owed = List.filled(ensemble.size, 0)
+  var before = AgedChord.empty(), owed = List.filled(ensemble.size, 0)
   for frame in 0..analysis.frames.size by 2 {
-    wanted = wishes(analysis, before, owed, frame, hold)
-    chord = chord_after(indexed, before, frame, ensemble, hold, min_steps)
+    wanted = wishes(analysis, before.chord.parts, owed, frame, hold)
+    after = chord_after(indexed, before, frame, ensemble, Holding { hold, min_steps })
     var weight = 0.0, distance = 0
-    for player, part in chord.parts {
+    for player, part in after.chord.parts {
       note = part else continue
       wish =
         wanted.first_where(one => one.partial_id == note.partial_id) else panic("it lost its pitch")
       expect note.pitch == wish.pitch and (wish.player else player) == player
       weight += wish.weight
       distance += off_middle(ensemble[player], note.pitch)
-      is_held =
-        before.any(last => last?.partial_id == note.partial_id and last?.pitch == note.pitch)
+      is_held = before.chord.parts.any(
+        last => last?.partial_id == note.partial_id and last?.pitch == note.pitch
+      )
+      expect after.is_held(player) == is_held
       owed[player] = if is_held { owed[player] - 1 } else { min_steps - 1 }
     }
 
     (most, least) = best(wanted, ensemble, 0)
     expect weight.is_near(most, 1e-11) and distance == least
-    before = chord.parts
+    before = after
   }
 }

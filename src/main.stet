@@ -4,7 +4,7 @@ import io
 import system
 import ./analysis { Analysis, analyze }
 import ./chords
-import ./holding { Hold }
+import ./holding { Hold, Holding }
 import ./instruments { Instrument }
 import ./musicxml
 import ./passage
@@ -103,7 +103,8 @@ fn arrange(file: cli.FileOrDash, arranging: Arranging, timing: Timing, settings:
     fail Refusal { message }
   }
 
-  rows = passage.arrange(analysis, timeline, ensemble, arranging.hold, arranging.min_steps)
+  holding = Holding { hold: arranging.hold, min_steps: arranging.min_steps }
+  rows = passage.arrange(analysis, timeline, ensemble, holding)
   if arranging.musicxml { return musicxml.score(rows, ensemble, timing.step) }
   report.passage(analysis, rows, ensemble)
 }

@@ -2,7 +2,10 @@
 import ./analysis { Analysis }
 import ./chords { Chord, doubles_no_partial, doubles_no_pitch, is_playable }
 import ./dynamics { Dynamic }
-import ./holding { Hold, counts_ages, holds_young, is_in_tune, keeps_players, plays, still_rings }
+import ./holding {
+  AgedChord, Holding, chord_after, counts_ages, holds_young, is_in_tune, keeps_players, plays,
+  still_rings,
+}
 import ./instruments { Instrument }
 import ./pitch { Pitch }
 import ./sounding { IndexedAnalysis, Note }
@@ -40,14 +43,19 @@ spec fn rings_until(
 }
 
 // Says that each chord is in its step's frame, counts its notes' ages and holds the young ones.
-spec fn heeds_ages(analysis: Analysis, timeline: [Step], played: [Chord], min_steps: Int) -> Bool {
-  played.size <= timeline.size and every at, chord in played {
-    chord.frame == timeline[at].frame
+spec fn heeds_ages(
+  analysis: Analysis,
+  timeline: [Step],
+  played: [AgedChord],
+  min_steps: Int,
+) -> Bool {
+  played.size <= timeline.size and every at, aged in played {
+    aged.chord.frame == timeline[at].frame
       and if at == 0 {
-        counts_ages([], chord.parts)
+        counts_ages(AgedChord.empty(), aged)
       } else {
-        counts_ages(played[at - 1].parts, chord.parts)
-          and holds_young(analysis, played[at - 1].parts, chord, min_steps)
+        counts_ages(played[at - 1], aged)
+          and holds_young(analysis, played[at - 1], aged.chord, min_steps)
       }
   }
 }
@@ -57,7 +65,7 @@ spec fn heeds_ages(analysis: Analysis, timeline: [Step], played: [Chord], min_st
 proof fn new_note_lasts(
   analysis: Analysis,
   timeline: [Step],
-  played: [Chord],
+  played: [AgedChord],
   min_steps: Int,
   player: Int,
   start: Int,
@@ -65,16 +73,35 @@ proof fn new_note_lasts(
 ) {
   require heeds_ages(analysis, timeline, played, min_steps)
   require 0 <= start <= last < min(start + min_steps, played.size)
-  require 0 <= player < played[start].parts.size
-  claim if played[start].parts[player] is some(note) and note.age == 1 {
+  require 0 <= player < played[start].chord.parts.size
+  claim if played[start].chord.parts[player] is some(note) and played[start].ages[player] == 1 {
     if rings_until(analysis, timeline, note, start, last) {
-      plays(played[last].parts, player, note)
-        and played[last].parts[player]?.age == last - start + 1
+      plays(played[last].chord.parts, player, note)
+        and played[last].ages[player] == last - start + 1
     }
   }
 
   if last > start {
     new_note_lasts(analysis, timeline, played, min_steps, player, start, last - 1)
+    prove if played[start].chord.parts[player] is some(note)
+        and played[start].ages[player] == 1
+        and rings_until(analysis, timeline, note, start, last) {
+      rings_until(analysis, timeline, note, start, last - 1)
+        and still_rings(analysis, played[last].chord.frame, note)
+        and played[last - 1].chord.parts[player] is some(own)
+        and own.partial_id == note.partial_id
+        and own.pitch == note.pitch
+    }
+
+    prove if played[start].chord.parts[player] is some(note)
+        and played[start].ages[player] == 1
+        and rings_until(analysis, timeline, note, start, last) {
+      played[last - 1].chord.parts[player] is some(own)
+        and still_rings(analysis, played[last].chord.frame, own)
+    }
+
+    prove holds_young(analysis, played[last - 1], played[last].chord, min_steps)
+    prove counts_ages(played[last - 1], played[last])
   }
 }
 
@@ -82,58 +109,60 @@ fn choose_chords(
   analysis: Analysis,
   timeline: [Step],
   ensemble: [Instrument],
-  hold: Hold,
-  min_steps: Int,
-) -> List<Chord> {
+  holding: Holding,
+) -> List<AgedChord> {
   claim result.size == timeline.size
-  claim every at, chord in result { is_valid(analysis, timeline[at], ensemble, chord) }
-  claim every at in 1..result.size { keeps_players(result[at - 1].parts, result[at].parts) }
-  claim every start, chord in result {
-    every player, part in chord.parts {
-      every at in start..min(start + min_steps, result.size) {
-        if part is some(note) and (start == 0 or not plays(result[start - 1].parts, player, note)) {
+  claim every at, aged in result { is_valid(analysis, timeline[at], ensemble, aged.chord) }
+  claim every at in 1..result.size {
+    keeps_players(result[at - 1].chord.parts, result[at].chord.parts)
+  }
+
+  claim heeds_ages(analysis, timeline, result, holding.min_steps)
+  claim every start, aged in result {
+    every player, part in aged.chord.parts {
+      every at in start..min(start + holding.min_steps, result.size) {
+        if part is some(note)
+            and (start == 0 or not plays(result[start - 1].chord.parts, player, note)) {
           if rings_until(analysis, timeline, note, start, at) {
-            plays(result[at].parts, player, note)
+            plays(result[at].chord.parts, player, note)
           }
         }
       }
     }
   } by {
-    new_note_lasts(analysis, timeline, result, min_steps, player, start, at)
+    new_note_lasts(analysis, timeline, result, holding.min_steps, player, start, at)
   }
 
   indexed = IndexedAnalysis(analysis)
-  var chosen = List<Chord>(), before = List<Note?>()
+  var chosen = List<AgedChord>(), before = AgedChord.empty()
   for at, step in timeline {
-    invariant chosen.size == at and doubles_no_partial(before)
-    invariant if at > 0 { before == chosen[at - 1].parts } else { before.is_empty() }
-    invariant every done, chord in chosen { is_valid(analysis, timeline[done], ensemble, chord) }
+    invariant chosen.size == at and doubles_no_partial(before.chord.parts)
+    invariant before == if at > 0 { chosen[at - 1] } else { AgedChord.empty() }
+    invariant every done, aged in chosen {
+      is_valid(analysis, timeline[done], ensemble, aged.chord)
+    }
 
     // Each step only looks one step back, and `new_note_lasts` joins those into a whole note.
-    invariant heeds_ages(analysis, timeline, chosen, min_steps)
+    invariant heeds_ages(analysis, timeline, chosen, holding.min_steps)
 
-    chord = holding.chord_after(indexed, before, step.frame, ensemble, hold, min_steps)
-    before = chord.parts
-    chosen.push(chord)
+    aged = chord_after(indexed, before, step.frame, ensemble, holding)
+    prove is_valid(indexed.analysis, step, ensemble, aged.chord)
+    prove is_valid(analysis, step, ensemble, aged.chord)
+    before = aged
+    chosen.push(aged)
   }
 
   chosen
-}
-
-// A partial only keeps its pitch from one step to the next while it's within 50 cents, since
-// otherwise another pitch is nearer.
-fn continues(note: Note, before: Note?) -> Bool {
-  before is some(earlier) and earlier.partial_id == note.partial_id and earlier.pitch == note.pitch
 }
 
 fn level_of(analysis: Analysis, note: Note, step: Step) -> F64 {
   dynamics.level(analysis, analysis.partials[note.partial_id], step)
 }
 
-fn highest_level(analysis: Analysis, timeline: [Step], played: [Chord]) -> F64 {
+fn highest_level(analysis: Analysis, timeline: [Step], played: [AgedChord]) -> F64 {
   var highest = 0.0
-  for at, chord in played {
-    for note in chord.notes() {
+  for at, aged in played {
+    for note in aged.chord.notes() {
       highest = max(highest, level_of(analysis, note, timeline[at]))
     }
   }
@@ -146,8 +175,7 @@ pub fn arrange(
   analysis: Analysis,
   timeline: [Step],
   ensemble: [Instrument],
-  hold: Hold,
-  min_steps: Int,
+  holding: Holding,
 ) -> List<Row> {
   claim result.size == timeline.size
   claim every at, row in result { is_valid(analysis, timeline[at], ensemble, row.chord) }
@@ -175,7 +203,7 @@ pub fn arrange(
   claim every start, row in result {
     every player, cell in row.cells {
       if cell?.is_held == false and row.chord.parts[player] is some(note) {
-        every at in start + 1..min(start + min_steps, result.size) {
+        every at in start + 1..min(start + holding.min_steps, result.size) {
           if rings_until(analysis, timeline, note, start, at) {
             result[at].cells[player]?.is_held == true
           }
@@ -184,17 +212,17 @@ pub fn arrange(
     }
   }
 
-  played = choose_chords(analysis, timeline, ensemble, hold, min_steps)
+  played = choose_chords(analysis, timeline, ensemble, holding)
   highest = highest_level(analysis, timeline, played)
   List.filled_by(timeline.size, at => {
     cells = List.filled_by(ensemble.size, player => {
-      played[at].parts[player].map(note => Written {
+      played[at].chord.parts[player].map(note => Written {
         pitch: note.pitch,
         dynamic: Dynamic.of(level_of(analysis, note, timeline[at]), highest),
-        is_held: at > 0 and continues(note, played[at - 1].parts[player]),
+        is_held: played[at].is_held(player),
       })
     })
 
-    Row { start: timeline[at].start, chord: played[at], cells }
+    Row { start: timeline[at].start, chord: played[at].chord, cells }
   })
 }

@@ -17,7 +17,7 @@ fn scored(
 ) -> List<Text> {
   analysis = analyze(recording, Settings {})
   players = instruments.parse_ensemble(ensemble)
-  arrange(analysis, steps.cut(analysis.times, timing), players, 6.0, min_steps)
+  arrange(analysis, steps.cut(analysis.times, timing), players, Holding { hold: 6.0, min_steps })
     .map(row => row.cells.map(spelled).join(", "))
 }
 

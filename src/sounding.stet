@@ -5,14 +5,7 @@ import ./pitch { Pitch }
 
 // `point` is the partial's peak in the chord's frame.
 // If only one player may have the note, `bound_to` is that player's position in the ensemble.
-// In a passage, `age` is how many steps the note has lasted, including this one.
-pub data Note {
-  pitch: Pitch,
-  partial_id: PartialId,
-  point: Point,
-  bound_to: Size? = none,
-  age: Int = 1,
-}
+pub data Note { pitch: Pitch, partial_id: PartialId, point: Point, bound_to: Size? = none }
 
 // Returns the share of its frame's power that's in the note's partial.
 pub fn Note.share_of(self, analysis: Analysis) -> F64 {
@@ -47,6 +40,17 @@ spec fn is_indexed_by(analysis: Analysis, by_frame: [List<PartialId>]) -> Bool {
   }
 }
 
+fn index_by_frame(analysis: Analysis) -> List<List<PartialId>> {
+  claim is_indexed_by(analysis, result)
+
+  var by_frame = List.filled(analysis.frames.size, List<PartialId>())
+  for id, partial in analysis.partials {
+    for point in partial.points { by_frame[point.frame].push(id) }
+  }
+
+  by_frame
+}
+
 // An analysis, with the partials that have a peak in each frame. Searching all the partials for
 // each chord would take quadratic time on a long, noisy recording. The index isn't in the Analysis
 // itself, since `partials` and `follow` would pay for it and never use it.
@@ -56,17 +60,15 @@ pub type IndexedAnalysis { pub readonly analysis: read Analysis, by_frame: List<
 pub fn IndexedAnalysis.new(analysis: Analysis) -> IndexedAnalysis {
   claim identical(result.analysis, analysis)
 
-  var by_frame = List.filled(analysis.frames.size, List<PartialId>())
-  for id, partial in analysis.partials {
-    for point in partial.points { by_frame[point.frame].push(id) }
-  }
-
-  IndexedAnalysis { analysis, by_frame }
+  IndexedAnalysis { analysis, by_frame: index_by_frame(analysis) }
 }
 
 // Returns a note for each partial that has a peak in this frame, in the order of rank.
 pub fn IndexedAnalysis.sounding_notes(self, frame: Size) -> List<Note> {
-  claim every note in result { is_sounding(@analysis, frame, note) }
+  claim every note in result {
+    is_sounding(@analysis, frame, note) and note.bound_to is none
+  }
+
   claim every partial in @analysis.partials {
     every point in partial.points {
       if point.frame == frame {
