@@ -171,6 +171,7 @@ fn candidates_after(
   candidates
 }
 
+// Returns the age of each player's note, for parts that were drawn from `candidates_after`.
 fn ages_after(before: AgedChord, parts: [Note?]) -> List<Age> {
   claim result.size == parts.size
   claim every player, part in parts {

@@ -83,6 +83,8 @@ proof fn new_note_lasts(
 
   if last > start {
     new_note_lasts(analysis, timeline, played, min_steps, player, start, last - 1)
+
+    // The player still had the note a step ago, and it still rings, so `holds_young` applies to it.
     prove if played[start].chord.parts[player] is some(note)
         and played[start].ages[player] == 1
         and rings_until(analysis, timeline, note, start, last) {
@@ -92,16 +94,6 @@ proof fn new_note_lasts(
         and own.partial_id == note.partial_id
         and own.pitch == note.pitch
     }
-
-    prove if played[start].chord.parts[player] is some(note)
-        and played[start].ages[player] == 1
-        and rings_until(analysis, timeline, note, start, last) {
-      played[last - 1].chord.parts[player] is some(own)
-        and still_rings(analysis, played[last].chord.frame, own)
-    }
-
-    prove holds_young(analysis, played[last - 1], played[last].chord, min_steps)
-    prove counts_ages(played[last - 1], played[last])
   }
 }
 
@@ -146,6 +138,8 @@ fn choose_chords(
     invariant heeds_ages(analysis, timeline, chosen, holding.min_steps)
 
     aged = chord_after(indexed, before, step.frame, ensemble, holding)
+
+    // `chord_after` speaks of the index's analysis, which is this one.
     prove is_valid(indexed.analysis, step, ensemble, aged.chord)
     prove is_valid(analysis, step, ensemble, aged.chord)
     before = aged
