@@ -18,7 +18,7 @@ pub table Problem | message: Str {
   no_overlap      | "frames have to overlap, so --hop has to be shorter than --window"
 }
 
-// A partial's rank is its position in `partials`, plus 1.
+// A partial's rank is its id, which is its position in `partials`, plus 1.
 pub type Analysis {
   pub readonly times: FrameTimes,
   pub readonly max_gap: Size,

@@ -5,8 +5,8 @@ import sorted { SortedSet }
 import ./partial { PartialId }
 import ./spectrum { Peak }
 
-// Each entry is a partial's last frequency and its id. The bits of floats that aren't
-// negative sort as the floats do.
+// Each entry is a partial's last frequency and its id. The bits of floats that aren't negative sort
+// as the floats do.
 pub type Faded { entries: SortedSet<(u64, PartialId)> }
 
 pub fn Faded.new() -> Faded { Faded { entries: SortedSet.new() } }

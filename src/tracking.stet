@@ -65,7 +65,9 @@ pub fn link_peaks(frames: [Frame], limits: Limits) -> List<Partial> {
   var partials = List<Partial>(), waiting = Waiting()
   for frame in 0..frames.size {
     var contest = Contest(frames, frame, partials, limits)
-    waiting.age(contest)
+    waiting.advance(contest)
+
+    // Recent partials go on first, then faded ones resume, and then those that got lost go home.
     lost = contest.award(waiting.recent, :last_peak)
     waiting.revive(edit contest)
     _ = contest.award(lost, :home)

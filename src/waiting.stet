@@ -16,7 +16,7 @@ pub fn Waiting.add_newborn(edit self, first: PartialId, end: PartialId) {
 
 // Brings `recent` up to the contest's frame, in the order of birth, since the first born wins a
 // tie.
-pub fn Waiting.age(edit self, contest: Contest) {
+pub fn Waiting.advance(edit self, contest: Contest) {
   Contest { frames, frame, partials, limits, .. } = contest
   var still_recent = List<PartialId>()
   for id in @recent {
